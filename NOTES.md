@@ -1,0 +1,20 @@
+# Notes
+
+## Open questions
+SPEC.md is a short brief, so these were decided here.
+
+- **How is a player left with the burnt ones?** Each player owns half of the ring and lifts only
+  from it. A piece that burns on your half costs you a point, whoever put it there.
+- **What counts as ending on a finished piece?** Any finished piece in the stack where the last
+  piece fell, at any height, including that last piece. "Just behind" is the unbroken run of
+  patches before it that each hold a finished piece.
+- **Do the pieces start raw?** Only the bottom ones. The others start with one face browned. In
+  trial games with all pieces raw, nine harvests in ten were of a single piece.
+
+## Rules that must always hold
+1. Pieces served, burnt and still cooking always add up to the starting number.
+2. Every piece keeps its own two levels of browning, which never decrease.
+3. Only a face touching the griddle cooks, and by the heat beneath it.
+4. Only a piece that's browned on both sides, and isn't burnt, is ever served.
+5. Nobody lifts a stack that isn't theirs, and a line that isn't a move never changes the game.
+6. Whoever's turn it is has a move, and every game ends.
