@@ -1,0 +1,77 @@
+// The stacks on the griddle, and the things that can happen to them in a turn.
+import ./piece { Heat, Piece }
+import ./ring { Patch, ahead, patch_count }
+
+pub const starting_height = 4
+pub const piece_count = patch_count * starting_height
+
+// An index into a griddle's `pieces`.
+pub type PieceId = Int where 0 <= it < piece_count
+
+// From the bottom up.
+pub type Stack = List<PieceId>
+
+// Browning is kept apart from position, so that moving a piece can't mix up its history.
+pub type Griddle {
+  pub readonly heats: [Heat; patch_count],
+  pub readonly pieces: [Piece; piece_count],
+  pub readonly stacks: [Stack; patch_count],
+}
+  // No piece is in two places.
+  claim every id: PieceId { copies(@stacks, id) <= 1 }
+
+pub spec fn copies(stacks: [Stack], id: PieceId) -> Int {
+  stacks.sum(stack => stack.count(other => other == id))
+}
+
+// Stacks the pieces in order, from the bottom of the first patch to the top of the last.
+pub fn Griddle.new(heats: [Heat; patch_count], pieces: [Piece; piece_count]) -> Griddle {
+  claim result.cooking_count() == piece_count
+  claim result.heats == heats and result.pieces == pieces
+
+  var stacks: [Stack; patch_count] = [[], [], [], [], [], [], [], []]
+  for id in 0..piece_count {
+    invariant every other: PieceId {
+      copies(stacks, other) == if other < id { 1 } else { 0 }
+    }
+
+    invariant stacks.sum(stack => stack.size) == id
+
+    stacks[id / starting_height].push(id)
+  }
+
+  Griddle { heats, pieces, stacks }
+}
+
+pub fn Griddle.cooking_count(self) -> Int { @stacks.sum(stack => stack.size) }
+
+// Lifts a stack, turns it over and drops a piece on each following patch, so that what was the top
+// piece falls first. Returns the patch where the last one fell.
+pub fn Griddle.sow(edit self, from: Patch) -> Patch {
+  claim @cooking_count() == (old self).cooking_count()
+  claim @heats == old @heats
+  claim same_browning(@pieces, old @pieces)
+
+  lifted = replace(edit @stacks[from], [])
+  var patch = from
+  for height, id in reverse lifted {
+    invariant @stacks.sum(stack => stack.size) + height == (old @stacks).sum(stack => stack.size)
+    invariant every other: PieceId {
+      copies(@stacks, other) + lifted[..height].count(each => each == other)
+        == copies(old @stacks, other)
+    }
+
+    invariant same_browning(@pieces, old @pieces)
+    invariant @heats == old @heats
+
+    patch = ahead(patch, 1)
+    @pieces[id] = @pieces[id].flipped()
+    @stacks[patch].push(id)
+  }
+
+  patch
+}
+
+spec fn same_browning(a: [Piece; piece_count], b: [Piece; piece_count]) -> Bool {
+  every id: PieceId { a[id].front == b[id].front and a[id].back == b[id].back }
+}
