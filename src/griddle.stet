@@ -75,3 +75,46 @@ pub fn Griddle.sow(edit self, from: Patch) -> Patch {
 spec fn same_browning(a: [Piece; piece_count], b: [Piece; piece_count]) -> Bool {
   every id: PieceId { a[id].front == b[id].front and a[id].back == b[id].back }
 }
+
+// Browns the face that touches each patch.
+pub fn Griddle.cook(edit self) {
+  claim @heats == old @heats and @stacks == old @stacks
+  claim every patch: Patch {
+    if @stacks[patch].first() is some(id) { @pieces[id] == (old @pieces)[id].cooked(@heats[patch]) }
+  }
+
+  claim every id: PieceId { touches(@stacks, id) or @pieces[id] == (old @pieces)[id] }
+
+  for patch in 0..patch_count {
+    invariant @heats == old @heats and @stacks == old @stacks
+    invariant every other: Patch {
+      if @stacks[other].first() is some(id) {
+        @pieces[id]
+          == if other < patch { (old @pieces)[id].cooked(@heats[other]) } else { (old @pieces)[id] }
+      }
+    }
+
+    invariant every id: PieceId { touches(@stacks, id) or @pieces[id] == (old @pieces)[id] }
+
+    bottom = @stacks[patch].first() else continue
+    @pieces[bottom] = @pieces[bottom].cooked(@heats[patch])
+  }
+}
+
+pub spec fn touches(stacks: [Stack; patch_count], id: PieceId) -> Bool {
+  any patch: Patch { stacks[patch].first() == id }
+}
+
+// Removes the bottom piece of a stack if it's burnt, and says whether it was.
+pub fn Griddle.scrape(edit self, patch: Patch) -> Bool {
+  claim @heats == old @heats and @pieces == old @pieces
+  claim @cooking_count() == (old self).cooking_count() - if result { 1 } else { 0 }
+  claim every id: PieceId {
+    @pieces[id].is_burnt() or copies(@stacks, id) == copies(old @stacks, id)
+  }
+
+  bottom = @stacks[patch].first() else return false
+  if not @pieces[bottom].is_burnt() { return false }
+  _ = @stacks[patch].remove(0)
+  true
+}

@@ -27,3 +27,23 @@ test "a tall stack laps the ring, and drops a piece on the patch that it left" {
   expect griddle.sow(1) == 2
   expect griddle.stacks == [[2], [1], [8, 0], [7], [6], [5], [4], [3]]
 }
+
+test "only the face at the very bottom of a stack cooks, by its own patch's heat" {
+  var griddle = Griddle { ..raw_griddle(), stacks: [[0, 1], [2], [], [], [], [], [3, 4, 5], []] }
+  griddle.pieces[2] = Piece { front: 1, back: 5, is_flipped: true }
+  griddle.cook()
+  expect griddle.pieces[0] == Piece { back: 1 }
+  expect griddle.pieces[2] == Piece { front: 3, back: 5, is_flipped: true }
+  expect griddle.pieces[3] == Piece { back: 3 }
+  expect griddle.pieces.count(each => each != Piece {}) == 3
+}
+
+test "a burnt piece is scraped off, and the one above it comes down as it lay" {
+  var griddle = raw_griddle()
+  for _ in 0..3 { griddle.cook() }
+  expect not griddle.scrape(2)  // It's at 9.
+
+  griddle.cook()
+  expect griddle.scrape(2) and not griddle.scrape(2) and not griddle.scrape(1)
+  expect griddle.stacks[2] == [9, 10, 11] and griddle.pieces[9] == Piece {}
+}
