@@ -118,3 +118,32 @@ pub fn Griddle.scrape(edit self, patch: Patch) -> Bool {
   _ = @stacks[patch].remove(0)
   true
 }
+
+// Serves the finished pieces on the patch where a sowing ended, and then on each patch behind it,
+// up to the first that has none. Returns the patch that each one came from.
+pub fn Griddle.harvest(edit self, last: Patch) -> List<Patch> {
+  claim @heats == old @heats and @pieces == old @pieces
+  claim @cooking_count() + result.size == (old self).cooking_count()
+  claim every id: PieceId {
+    @pieces[id].is_finished() or copies(@stacks, id) == copies(old @stacks, id)
+  }
+
+  var served = List<Patch>()
+  for steps in 0..patch_count {
+    invariant @heats == old @heats and @pieces == old @pieces
+    invariant @cooking_count() + served.size == (old self).cooking_count()
+    invariant every id: PieceId { copies(@stacks, id) <= copies(old @stacks, id) }
+    invariant every id: PieceId {
+      @pieces[id].is_finished() or copies(@stacks, id) == copies(old @stacks, id)
+    }
+
+    patch = ahead(last, -steps)
+    unfinished = @stacks[patch].filter(id => not @pieces[id].is_finished())
+    finished_count = @stacks[patch].size - unfinished.size
+    if finished_count == 0 { break }
+    @stacks[patch] = unfinished
+    served.grow_by(finished_count, patch)
+  }
+
+  served
+}

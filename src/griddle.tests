@@ -47,3 +47,29 @@ test "a burnt piece is scraped off, and the one above it comes down as it lay" {
   expect griddle.scrape(2) and not griddle.scrape(2) and not griddle.scrape(1)
   expect griddle.stacks[2] == [9, 10, 11] and griddle.pieces[9] == Piece {}
 }
+
+// A griddle where the even pieces are finished, and the odd ones are browned on only one side.
+fn half_finished(stacks: [Stack; patch_count]) -> Griddle {
+  var griddle = Griddle { ..raw_griddle(), stacks }
+  for id in 0..piece_count { griddle.pieces[id] = Piece { front: 9, back: 2 - id % 2 } }
+  griddle
+}
+
+test "a harvest runs backward through whole stacks, until one has nothing finished" {
+  var griddle = half_finished([[0], [2, 1, 4, 3], [6], [], [], [8], [5], [7, 10]])
+  expect griddle.harvest(1) == [1, 1, 0, 7]
+  expect griddle.stacks == [[], [1, 3], [6], [], [], [8], [5], [7]]
+}
+
+test "nothing is served unless the sowing ends at a finished piece" {
+  before = half_finished([[0], [1], [2], [], [], [], [], []])
+  var griddle = copy before
+  expect griddle.harvest(each(1, 3)) == []
+  expect griddle == before
+}
+
+test "a harvest can clear the whole ring" {
+  var griddle = half_finished([[0], [2], [4], [6], [8], [10], [12], [14]])
+  expect griddle.harvest(2) == [2, 1, 0, 7, 6, 5, 4, 3]
+  expect griddle.cooking_count() == 0
+}
