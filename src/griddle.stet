@@ -51,6 +51,7 @@ pub fn Griddle.sow(edit self, from: Patch) -> Patch {
   claim @cooking_count() == (old self).cooking_count()
   claim @heats == old @heats
   claim same_browning(@pieces, old @pieces)
+  claim every id: PieceId { copies(@stacks, id) == copies(old @stacks, id) }
 
   lifted = replace(edit @stacks[from], [])
   var patch = from
@@ -80,7 +81,9 @@ spec fn same_browning(a: [Piece; piece_count], b: [Piece; piece_count]) -> Bool 
 pub fn Griddle.cook(edit self) {
   claim @heats == old @heats and @stacks == old @stacks
   claim every patch: Patch {
-    if @stacks[patch].first() is some(id) { @pieces[id] == (old @pieces)[id].cooked(@heats[patch]) }
+    if @stacks[patch].first() is some(id) {
+      browned_below(@pieces[id], (old @pieces)[id], @heats[patch])
+    }
   }
 
   claim every id: PieceId { touches(@stacks, id) or @pieces[id] == (old @pieces)[id] }
@@ -89,8 +92,7 @@ pub fn Griddle.cook(edit self) {
     invariant @heats == old @heats and @stacks == old @stacks
     invariant every other: Patch {
       if @stacks[other].first() is some(id) {
-        @pieces[id]
-          == if other < patch { (old @pieces)[id].cooked(@heats[other]) } else { (old @pieces)[id] }
+        browned_below(@pieces[id], (old @pieces)[id], if other < patch { @heats[other] } else { 0 })
       }
     }
 
@@ -101,7 +103,14 @@ pub fn Griddle.cook(edit self) {
   }
 }
 
-pub spec fn touches(stacks: [Stack; patch_count], id: PieceId) -> Bool {
+// The piece lies as it did, and only its lower face has browned, by this many levels.
+spec fn browned_below(now: Piece, before: Piece, levels: Int) -> Bool {
+  now.is_flipped == before.is_flipped
+    and now.up() == before.up()
+    and now.down() == before.down() + levels
+}
+
+spec fn touches(stacks: [Stack; patch_count], id: PieceId) -> Bool {
   any patch: Patch { stacks[patch].first() == id }
 }
 
