@@ -1,0 +1,95 @@
+// Plays whole games beside a plain model of the rules, which shares no code with the real ones.
+import random
+import ./deal { deal }
+import ./game { Game }
+import ./ring { Patch }
+
+data Faces { up: Int, down: Int }
+
+// Player 0 is the human, who owns patches 0 to 3. A stack is listed from the top down.
+data Model {
+  heats: List<Int>,
+  stacks: List<List<Faces>>,
+  served: [Int; 2],
+  burnt: [Int; 2],
+  mover: Int,
+}
+
+fn is_finished(faces: Faces) -> Bool { faces.up >= 2 and faces.down >= 2 }
+
+fn Model.moves(self) -> List<Int> {
+  List.filled_by(4, i => @mover * 4 + i).filter(patch => @stacks[patch].size > 0)
+}
+
+fn Model.play(edit self, from: Int) {
+  var at = from
+  for faces in replace(edit @stacks[from], []) {
+    at = (at + 1) % 8
+    @stacks[at].insert(0, Faces { up: faces.down, down: faces.up })
+  }
+
+  for patch in 0..8 {
+    bottom = @stacks[patch].pop() else continue
+    down = bottom.down + @heats[patch]
+    if down >= 10 { @burnt[patch / 4] += 1 } else { @stacks[patch].push(Faces { ..bottom, down }) }
+  }
+
+  while @stacks[at].any(is_finished) {
+    @served[@mover] += @stacks[at].count(is_finished)
+    @stacks[at].retain(faces => not is_finished(faces))
+    at = (at + 7) % 8
+  }
+
+  @mover = 1 - @mover
+  if @moves().is_empty() { @mover = 1 - @mover }
+}
+
+fn observe(game: Game) -> Model {
+  pieces = game.griddle.pieces
+  Model {
+    heats: game.griddle.heats.map(heat => Int(heat)),
+    stacks: game.griddle.stacks.map(stack => stack.reversed()
+      .map(id => Faces { up: pieces[id].up(), down: pieces[id].down() })),
+    served: [game.human.served, game.computer.served],
+    burnt: [game.human.burnt, game.computer.burnt],
+    mover: if game.mover == :human { 0 } else { 1 },
+  }
+}
+
+// Plays random moves to the end, and returns how many times a player had to pass.
+fn play_beside_model(seed: Int, first: ring.Player) -> Int {
+  var game = Game.new(deal(seed), first), model = observe(game), rng = random.stream(seed, 1)
+  var turns = 0, passes = 0
+  while rng.choice(model.moves()) is some(choice) {
+    expect not game.is_over()
+    for patch in 0..8 {
+      expect (game.refusal(patch) is none) == model.moves().has(patch)
+    }
+
+    before = copy model
+    from: Patch = choice
+    if game.refusal(from) is not none { panic("the model's move isn't legal") }
+    turn = game.play(from)
+    model.play(from)
+    if game.is_over() { model.mover = observe(game).mover }  // It's nobody's turn.
+    expect observe(game) == model
+    expect turn.served.size == model.served.sum() - before.served.sum()
+    expect turn.burnt.size == model.burnt.sum() - before.burnt.sum()
+    if model.mover == before.mover and not game.is_over() { passes += 1 }
+
+    // Each turn browns a face, and a piece can take 9 levels on one side and 10 on the other.
+    turns += 1
+    expect turns <= 32 * 19
+  }
+
+  expect game.is_over()
+  passes
+}
+
+test "a whole game follows the model, and ends" (seed: Int, first: ring.Player) {
+  _ = play_beside_model(seed, first)
+}
+
+test "the games that are compared include passes" {
+  expect List.filled_by(10, seed => play_beside_model(seed, :human)).sum() > 0
+}
