@@ -1,0 +1,100 @@
+// The conversation with the player: a line comes in, and lines go out.
+import ./board
+import ./computer { Skill }
+import ./game { Game, Turn }
+import ./ring { Patch, patch_count }
+import ./story
+
+pub type Command = lift(Patch) | quit | unknown
+
+pub fn parse(line: Str) -> Command {
+  lowered = line.lower_ascii()
+  match lowered.words().list() {
+    ["quit" | "q"] => :quit
+    [word] if parse_patch(word) is some(patch) => :lift(patch)
+    else => :unknown
+  }
+}
+
+fn parse_patch(word: Str) -> Patch? {
+  number = try word.to_int()
+  if 1 <= number <= patch_count { number - 1 } else { none }
+}
+
+// Between calls, it's the human's turn unless the game is over.
+pub type Session { pub readonly game: Game, skill: Skill, has_quit: Bool = false }
+  claim @game.is_over() or @game.mover == :human
+
+// Returns the session, and the lines that lead up to the human's first move.
+pub fn start(take opening: Game, skill: Skill) -> (Session, List<Text>) {
+  var game = opening
+  var lines = board.draw(game)
+  lines.append(computer_turns(edit game, skill))
+  (Session { game, skill }, lines)
+}
+
+pub fn Session.is_open(self) -> Bool { not @has_quit and not @game.is_over() }
+
+pub fn Session.prompt(self) -> Text {
+  var choices = List<Text>()
+  for patch in 0..patch_count {
+    if @game.refusal(patch) is none { choices.push("{board.number(patch)}") }
+  }
+
+  "Your move ({choices.join(", ")}):"
+}
+
+pub fn Session.respond(edit self, command: Command) -> List<Text> {
+  // Only lifting one of your own stacks changes the game.
+  claim identical(@game, old @game)
+    or (command is :lift(from) and from < 4 and (old @game).griddle.stacks[from].size > 0)
+
+  match command {
+    :lift(from) => @lift(from)
+    :quit => {
+      @has_quit = true
+      ["You leave the kitchen."]
+    }
+    :unknown => ["Type the number of one of your stacks, or quit."]
+  }
+}
+
+fn Session.lift(edit self, from: Patch) -> List<Text> {
+  if @game.refusal(from) is some(refusal) { return [refusal_text(refusal, from)] }
+  turn = @game.play(from)
+  var lines = report(turn, @game)
+  lines.append(computer_turns(edit @game, @skill))
+  lines
+}
+
+fn refusal_text(refusal: game.Refusal, from: Patch) -> Text {
+  match refusal {
+    :not_yours => "Patch {board.number(from)} is the computer's. Yours are 1 to 4."
+    :empty => "Patch {board.number(from)} is empty."
+  }
+}
+
+// Plays for the computer until it's the human's turn or the game is over.
+fn computer_turns(edit game: Game, skill: Skill) -> List<Text> {
+  claim game.is_over() or game.mover == :human
+
+  var lines = List<Text>()
+  while not game.is_over() and game.mover == :computer {
+    turn = game.play(computer.choose(game, skill.depth))
+    lines.append(report(turn, game))
+  }
+
+  lines
+}
+
+fn report(turn: Turn, game: Game) -> List<Text> {
+  var lines: List<Text> = [""]
+  lines.append(story.turn_lines(turn))
+  lines.push("")
+  lines.append(board.draw(game))
+  if story.aftermath(turn, game) is some(line) { lines.extend(["", line]) }
+  lines
+}
+
+expect parse("1") == :lift(0) and parse(" 8\t") == :lift(7) and parse("QUIT") == :quit
+expect parse(each("", "0", "9", "-1", "1 2", "1x", "99999999999999999999", "é")) == :unknown
