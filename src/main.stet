@@ -5,6 +5,7 @@ import ./computer { Skill }
 import ./deal { deal }
 import ./game { Game }
 import ./session
+import ./story
 
 // Hash Browns on the Move: a sowing game around a griddle, against the computer.
 data Options {
@@ -27,6 +28,7 @@ fn main() -> u8 {
   seed = options.deal else Random.below(random_deals)
   game = Game.new(deal(seed), if options.second { :computer } else { :human })
   print_lines(["Hash Browns on the Move (deal {seed}, {options.level.name})", ""])
+  print_lines([story.rules, ""])
 
   var (kitchen, opening) = session.start(game, options.level)
   print_lines(opening)

@@ -82,3 +82,20 @@ test "a wrong option is refused" with scenarios {
     }
   })
 }
+
+test "a preview shows just what the move then does" with scenarios {
+  with_tool(() => {
+    output = run_command("--deal 7", input: "try 5\ntry 2\n2\n").stdout
+    expect output.contains("Patch 5 is the computer's.")
+    (_, some(rest)) = output.cut_text("Here's what would happen:\n") else panic("no preview")
+    (shown, some(played)) = rest.cut_text("Nothing has moved yet.") else panic("it doesn't end")
+    expect shown.starts_with("\nYou flip stack 2") and played.contains(shown)
+  })
+}
+
+test "the rules and the board are shown at the start, and again on request" with scenarios {
+  with_tool(() => {
+    output = run_command("--deal 7", input: "help\nboard\n").stdout
+    expect output.count(story.rules) == 2 and output.count("Still cooking: 32") == 2
+  })
+}

@@ -5,12 +5,16 @@ import ./game { Game, Turn }
 import ./ring { Patch, patch_count }
 import ./story
 
-pub type Command = lift(Patch) | quit | unknown
+pub type Command = lift(Patch) | preview(Patch) | hint | board | help | quit | unknown
 
 pub fn parse(line: Str) -> Command {
   lowered = line.lower_ascii()
   match lowered.words().list() {
+    ["hint"] => :hint
+    ["board"] => :board
+    ["help" | "?"] => :help
     ["quit" | "q"] => :quit
+    ["try", word] if parse_patch(word) is some(patch) => :preview(patch)
     [word] if parse_patch(word) is some(patch) => :lift(patch)
     else => :unknown
   }
@@ -45,17 +49,23 @@ pub fn Session.prompt(self) -> Text {
 }
 
 pub fn Session.respond(edit self, command: Command) -> List<Text> {
+  require @is_open()
+
   // Only lifting one of your own stacks changes the game.
   claim identical(@game, old @game)
     or (command is :lift(from) and from < 4 and (old @game).griddle.stacks[from].size > 0)
 
   match command {
     :lift(from) => @lift(from)
+    :preview(from) => preview(@game, from)
+    :hint => [hint(@game)]
+    :board => board.draw(@game)
+    :help => story.rules.lines().map(line => "{line}")
     :quit => {
       @has_quit = true
       ["You leave the kitchen."]
     }
-    :unknown => ["Type the number of one of your stacks, or quit."]
+    :unknown => ["Type the number of one of your stacks, or try N, hint, board, help or quit."]
   }
 }
 
@@ -65,6 +75,23 @@ fn Session.lift(edit self, from: Patch) -> List<Text> {
   var lines = report(turn, @game)
   lines.append(computer_turns(edit @game, @skill))
   lines
+}
+
+fn preview(game: Game, from: Patch) -> List<Text> {
+  if game.refusal(from) is some(refusal) { return [refusal_text(refusal, from)] }
+  var imagined = copy game
+  turn = imagined.play(from)
+  var lines: List<Text> = ["Here's what would happen:"]
+  lines.append(report(turn, imagined))
+  lines.extend([
+    "",
+    "Nothing has moved yet. Type {board.number(from)} to play it, or board to look again.",
+  ])
+  lines
+}
+
+fn hint(game: Game) -> Text {
+  "The head cook would flip stack {board.number(computer.choose(game, Skill.hard.depth))}."
 }
 
 fn refusal_text(refusal: game.Refusal, from: Patch) -> Text {
@@ -97,4 +124,8 @@ fn report(turn: Turn, game: Game) -> List<Text> {
 }
 
 expect parse("1") == :lift(0) and parse(" 8\t") == :lift(7) and parse("QUIT") == :quit
-expect parse(each("", "0", "9", "-1", "1 2", "1x", "99999999999999999999", "é")) == :unknown
+expect parse("Try  2") == :preview(1)
+
+expect parse(
+  each("try", "try 9", "hint 1", "", "0", "9", "-1", "1 2", "1x", "99999999999999999999", "é")
+) == :unknown

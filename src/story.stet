@@ -1,7 +1,28 @@
 // Tells what happened, in sentences.
 import ./board { number }
 import ./game { Game, Turn }
+import ./piece { browned_level, burnt_level }
 import ./ring { Patch, owner }
+
+pub const rules: Text = """
+  Patches 1 to 4 are yours, and 5 to 8 are the computer's. On a turn:
+    Flip   Lift one of your stacks and turn it over. Its pieces drop, old top
+           first, one onto each following patch.
+    Cook   The bottom face of every stack browns by one level for each ^
+           beneath it. A piece that reaches {burnt_level} is burnt, and is scraped off.
+           That costs the owner of the patch a point.
+    Serve  A piece is finished once both faces are at {browned_level} or more. If the stack
+           where you ended holds any, you serve them for a point each. Then do
+           the same one patch back, and so on, until a patch has none.
+  A player with nothing to lift passes. When the griddle is empty, the higher
+  score wins.
+
+  2/0 is a piece with 2 on its upper face and 0 on its lower one. * marks a
+  finished piece, and ! one that will burn this turn unless it's lifted.
+
+  Type 1 to 4 to flip that stack, try 1 to see what that would do, hint for
+  advice, board to see the griddle, help for this, or quit.
+  """
 
 pub fn turn_lines(turn: Turn) -> List<Text> {
   (flips, serves) = match turn.player {
