@@ -55,6 +55,8 @@ pub type Refusal = not_yours | empty
 
 // Why the mover can't lift from this patch, or none if they can.
 pub fn Game.refusal(self, from: Patch) -> Refusal? {
+  claim (result is none) == ((from < 4) == (@mover == :human) and @griddle.stacks[from].size > 0)
+
   if owner(from) != @mover {
     :not_yours
   } else if @griddle.stacks[from].is_empty() {

@@ -22,7 +22,11 @@ pub fn Piece.down(self) -> Level {
   if @is_flipped { @front } else { @back }
 }
 
-pub fn Piece.is_burnt(self) -> Bool { max(@front, @back) >= burnt_level }
+pub fn Piece.is_burnt(self) -> Bool {
+  claim result == (@front >= 10 or @back >= 10)
+
+  max(@front, @back) >= burnt_level
+}
 
 pub fn Piece.is_finished(self) -> Bool {
   claim result == (2 <= @front < 10 and 2 <= @back < 10)
