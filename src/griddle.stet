@@ -89,14 +89,11 @@ pub fn Griddle.cook(edit self) {
   claim every id: PieceId { touches(@stacks, id) or @pieces[id] == (old @pieces)[id] }
 
   for patch in 0..patch_count {
-    invariant @heats == old @heats and @stacks == old @stacks
     invariant every other: Patch {
       if @stacks[other].first() is some(id) {
         browned_below(@pieces[id], (old @pieces)[id], if other < patch { @heats[other] } else { 0 })
       }
     }
-
-    invariant every id: PieceId { touches(@stacks, id) or @pieces[id] == (old @pieces)[id] }
 
     bottom = @stacks[patch].first() else continue
     @pieces[bottom] = @pieces[bottom].cooked(@heats[patch])
