@@ -18,3 +18,16 @@ SPEC.md is a short brief, so these were decided here.
 4. Only a piece that's browned on both sides, and isn't burnt, is ever served.
 5. Nobody lifts a stack that isn't theirs, and a line that isn't a move never changes the game.
 6. Whoever's turn it is has a move, and every game ends.
+
+## Other rules
+- A deal gives each half of the ring heats of 1, 1, 2 and 3 in some order, and four stacks of four.
+  Both halves are the same. A bottom piece is raw, and each other piece has one face at 2.
+- The same deal, options and moves always give the same game.
+- A stack of eight or more laps the ring, and drops a piece on the patch that it left.
+- Cooking comes before serving, so a piece can finish and be served in one turn, or burn just
+  before it would have been. A piece uncovered by scraping or serving first cooks on the next turn.
+- Pieces are served from either half of the ring. A pass takes no time, so nothing cooks in it.
+- The computer plays for the largest lead. Among equal moves it takes the longest harvest, and then
+  the lowest patch. A hint is the hard computer's choice, at any level.
+- Commands ignore case and extra spaces. `q` is `quit`, `?` is `help`, and the end of input quits.
+- It exits with 0 however the game goes, and with 2 for a wrong option or input that can't be read.
