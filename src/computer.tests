@@ -25,10 +25,18 @@ fn minimax(game: Game, player: Player, depth: Int) -> Int {
   (if game.mover == player { leads.max() } else { leads.min() }) else panic("there's no move")
 }
 
+// The move that the rules call for: the largest lead, then the most served, then the lowest patch.
+fn plain_choice(game: Game, depth: Int) -> Patch? {
+  legal_moves(game).max_by(from => {
+    next = after(game, from)
+    (minimax(next, game.mover, depth - 1), next.tally(game.mover).served, -from)
+  })
+}
+
 type SmallDepth = Int where 1 <= it <= 4
 type TurnCount = Int where 0 <= it <= 30
 
-test "no move looks better than the chosen one, and none as good serves more" (
+test "of the moves that look best, it takes the longest harvest and then the lowest patch" (
   seed: Int,
   turns: TurnCount,
   depth: SmallDepth,
@@ -40,13 +48,24 @@ test "no move looks better than the chosen one, and none as good serves more" (
 
   if game.is_over() { return }
 
-  merits = Map.of(legal_moves(game), from => {
-    next = after(game, from)
-    (from, (minimax(next, game.mover, depth - 1), next.tally(game.mover).served))
-  })
-
-  expect merits.get(choose(game, depth)) == merits.values().max()
+  expect choose(game, depth) == plain_choice(game, depth)
 }
+
+// Plain minimax is too slow for an opening at these depths, so the games are half played first.
+test "it chooses as plain minimax does, as far ahead as the hard computer looks" {
+  var game = Game.new(deal(each(0..4)), each(ring.Player.all))
+  while game.griddle.cooking_count() > 20 { game = after(game, choose(game, 1)) }
+  for depth in 5..=12 { expect choose(game, depth) == plain_choice(game, depth) }
+}
+
+test "when nothing can finish or burn, every move is equal and it takes the lowest patch" {
+  griddle = Griddle.new([1; 8], [Piece {}; piece_count])
+  depth = each(1..=2)
+  expect choose(Game.new(griddle, :human), depth) == 0
+  expect choose(Game.new(griddle, :computer), depth) == 4
+}
+
+expect Skill.all.map(skill => (skill, skill.depth)) == [(:easy, 1), (:medium, 4), (:hard, 12)]
 
 test "it takes a harvest of three over a harvest of one" {
   var pieces = [Piece {}; piece_count]

@@ -65,6 +65,22 @@ test "with --second, the computer moves before the first prompt" with scenarios 
   })
 }
 
+// Of the depths from 1 to 14, only 12 opens deal 20 with its third stack, and only 4 opens deal 6
+// with its fourth.
+test "the level sets how far the computer looks, and is medium unless it's given" with scenarios {
+  with_tool(() => {
+    for (arguments, stack) in [
+      ("--deal 20 --level hard", 7),
+      ("--deal 6 --level medium", 8),
+      ("--deal 6", 8),
+      ("--deal 6 --level easy", 5),
+    ] {
+      expect run_command("--second {arguments}").stdout
+        .contains("The computer flips stack {stack},")
+    }
+  })
+}
+
 test "a random deal can be played again by its number" with scenarios {
   with_tool(() => {
     first = run_command("--level easy", input: whole_game())

@@ -9,3 +9,9 @@ test "following the hints beats the easy computer" {
 
   expect session.game.lead(:human) > 0
 }
+
+// Of the depths from 1 to 14, only 12 opens this deal with stack 3.
+test "a hint is the hard computer's choice, at any level" {
+  var (session, _) = start(Game.new(deal(20), :human), each(Skill.all))
+  expect session.respond(:hint) == ["The head cook would flip stack 3."]
+}
