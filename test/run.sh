@@ -18,3 +18,9 @@ done
 { head -c 10000000 /dev/zero | tr '\0' 1; printf '\n\377\376\n1\n'; } | "$PROGRAM" --deal 7 > out
 expect_text 'You flip stack 1, ending on patch 5.'
 expect_text 'You leave the kitchen.'
+
+# A folder can be opened as input, but not read.
+status=0
+"$PROGRAM" --deal 7 < . > out 2> errors || status=$?
+[ $status -eq 2 ] || { echo "expected 2 for input that can't be read, but got $status"; exit 1; }
+grep -q '^hashbrowns: .*standard input' errors || { echo "expected a message about the input"; exit 1; }
