@@ -52,6 +52,12 @@ pub fn Griddle.sow(edit self, from: Patch) -> Patch {
   claim @heats == old @heats
   claim same_browning(@pieces, old @pieces)
   claim every id: PieceId { copies(@stacks, id) == copies(old @stacks, id) }
+  claim every patch: Patch { @stacks[patch] == sown(old @stacks, from, patch) }
+  claim every id: PieceId {
+    @pieces[id].is_flipped == ((old @pieces)[id].is_flipped != (old @stacks)[from].has(id))
+  }
+
+  claim result == (from + (old @stacks)[from].size) % 8
 
   lifted = replace(edit @stacks[from], [])
   var patch = from
@@ -64,6 +70,16 @@ pub fn Griddle.sow(edit self, from: Patch) -> Patch {
 
     invariant same_browning(@pieces, old @pieces)
     invariant @heats == old @heats
+    invariant patch == (from + lifted.size - height) % 8
+    invariant every other: Patch {
+      @stacks[other]
+        == (if other == from { [] } else { (old @stacks)[other] })
+          + dropped(lifted, from, other, lifted.size - height)
+    }
+
+    invariant every other: PieceId {
+      @pieces[other].is_flipped == ((old @pieces)[other].is_flipped != lifted[height..].has(other))
+    }
 
     patch = ahead(patch, 1)
     @pieces[id] = @pieces[id].flipped()
@@ -71,6 +87,20 @@ pub fn Griddle.sow(edit self, from: Patch) -> Patch {
   }
 
   patch
+}
+
+// The stack on a patch once the one on `from` has been lifted and sown.
+pub spec fn sown(stacks: [Stack; patch_count], from: Patch, patch: Patch) -> [PieceId] {
+  lifted = stacks[from]
+  (if patch == from { [] } else { stacks[patch] }) + dropped(lifted, from, patch, lifted.size)
+}
+
+// Which of the first `count` pieces to fall land on a patch, in order. The nth piece from the top
+// of the lifted stack lands n patches further round the ring.
+spec fn dropped(lifted: [PieceId], from: Patch, patch: Patch, count: Int) -> [PieceId] {
+  if count <= 0 or count > lifted.size { return [] }
+  earlier = dropped(lifted, from, patch, count - 1)
+  if (from + count) % 8 == patch { earlier + [lifted[lifted.size - count]] } else { earlier }
 }
 
 spec fn same_browning(a: [Piece; piece_count], b: [Piece; piece_count]) -> Bool {
