@@ -149,6 +149,11 @@ pub fn Griddle.scrape(edit self, patch: Patch) -> Bool {
     @pieces[id].is_burnt() or copies(@stacks, id) == copies(old @stacks, id)
   }
 
+  claim result == ((old @stacks)[patch].first() is some(id) and @pieces[id].is_burnt())
+  claim every other: Patch {
+    @stacks[other] == (old @stacks)[other][if result and other == patch { 1 } else { 0 }..]
+  }
+
   bottom = @stacks[patch].first() else return false
   if not @pieces[bottom].is_burnt() { return false }
   _ = @stacks[patch].remove(0)
@@ -164,6 +169,18 @@ pub fn Griddle.harvest(edit self, last: Patch) -> List<Patch> {
     @pieces[id].is_finished() or copies(@stacks, id) == copies(old @stacks, id)
   }
 
+  claim every patch: Patch {
+    if is_harvested(old @stacks, @pieces, last, patch) {
+      @stacks[patch] == (old @stacks)[patch].filter(id => not @pieces[id].is_finished())
+    } else {
+      @stacks[patch] == (old @stacks)[patch]
+    }
+  }
+
+  claim every patch: Patch {
+    result.count_of(patch) == (old @stacks)[patch].size - @stacks[patch].size
+  }
+
   var served = List<Patch>()
   for steps in 0..patch_count {
     invariant @heats == old @heats and @pieces == old @pieces
@@ -173,7 +190,22 @@ pub fn Griddle.harvest(edit self, last: Patch) -> List<Patch> {
       @pieces[id].is_finished() or copies(@stacks, id) == copies(old @stacks, id)
     }
 
+    invariant every other: Patch {
+      if steps_behind(last, other) < steps {
+        holds_finished((old @stacks)[other], @pieces)
+          and @stacks[other] == (old @stacks)[other].filter(id => not @pieces[id].is_finished())
+      } else {
+        @stacks[other] == (old @stacks)[other]
+      }
+    }
+
+    invariant every other: Patch {
+      served.count_of(other) == (old @stacks)[other].size - @stacks[other].size
+    }
+
     patch = ahead(last, -steps)
+    prove steps_behind(last, patch) == steps
+    prove every other: Patch { (steps_behind(last, other) == steps) == (other == patch) }
     unfinished = @stacks[patch].filter(id => not @pieces[id].is_finished())
     finished_count = @stacks[patch].size - unfinished.size
     if finished_count == 0 { break }
@@ -182,4 +214,26 @@ pub fn Griddle.harvest(edit self, last: Patch) -> List<Patch> {
   }
 
   served
+}
+
+// A harvest reaches a patch if there's a finished piece on it, on `last`, and on each one between.
+spec fn is_harvested(
+  stacks: [Stack; patch_count],
+  pieces: [Piece; piece_count],
+  last: Patch,
+  patch: Patch,
+) -> Bool {
+  every other: Patch {
+    if steps_behind(last, other) <= steps_behind(last, patch) {
+      holds_finished(stacks[other], pieces)
+    }
+  }
+}
+
+pub spec fn steps_behind(last: Patch, patch: Patch) -> Int {
+  if patch <= last { last - patch } else { last + 8 - patch }
+}
+
+pub spec fn holds_finished(stack: [PieceId], pieces: [Piece; piece_count]) -> Bool {
+  stack.count(id => pieces[id].is_finished()) > 0
 }
