@@ -1,7 +1,8 @@
 // Turns and scores.
-import ./griddle { Griddle, PieceId, copies, piece_count }
+import ./griddle { Griddle, PieceId, copies, none_burnt, piece_count }
 import ./piece { Piece }
 import ./ring { Patch, Player, owner, patch_count }
+import ./rules
 
 pub data Tally { served: Size = 0, burnt: Size = 0 }
 
@@ -18,6 +19,8 @@ pub type Game {
     == 32
   // Whoever's turn it is has a move.
   claim @griddle.cooking_count() == 0 or has_stack(@griddle, @mover)
+  // No burnt piece is left on the griddle.
+  claim none_burnt(@griddle)
   // No face of any piece ever gets paler.
   claim every method { none_paler(@griddle.pieces, (old self).griddle.pieces) }
 
@@ -32,6 +35,9 @@ pub data Turn { player: Player, from: Patch, last: Patch, burnt: List<Patch>, se
 
 pub fn Game.new(take griddle: Griddle, first: Player) -> Game {
   require griddle.cooking_count() == piece_count
+  require every piece in griddle.pieces { not piece.is_burnt() }
+
+  claim result.griddle == griddle and result.human == Tally {} and result.computer == Tally {}
 
   mover = next_mover(griddle, first)
   Game { griddle, mover }
@@ -76,19 +82,17 @@ pub fn Game.play(edit self, from: Patch) -> Turn {
       or copies(@griddle.stacks, id) == copies(old @griddle.stacks, id)
   }
 
+  claim @griddle.heats == old @griddle.heats
+  claim rules.cooked_once(old @griddle, from, @griddle.pieces)
+
   player = @mover
   last = @griddle.sow(from)
   @griddle.cook()
+  prove rules.cooked_once(old @griddle, from, @griddle.pieces)
 
-  var burnt = List<Patch>()
-  for patch in 0..patch_count {
-    if not @griddle.scrape(patch) { continue }
-    burnt.push(patch)
-    match owner(patch) {
-      :human => @human.burnt += 1
-      :computer => @computer.burnt += 1
-    }
-  }
+  burnt = @griddle.scrape_all()
+  @human.burnt += burnt.count(patch => owner(patch) == :human)
+  @computer.burnt += burnt.count(patch => owner(patch) == :computer)
 
   served = @griddle.harvest(last)
   match player {

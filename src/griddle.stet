@@ -117,6 +117,8 @@ pub fn Griddle.cook(edit self) {
   }
 
   claim every id: PieceId { touches(@stacks, id) or @pieces[id] == (old @pieces)[id] }
+  claim every id: PieceId { copies(@stacks, id) > 0 or @pieces[id] == (old @pieces)[id] }
+  claim if none_burnt(old self) { only_bottoms_burnt(self) }
 
   for patch in 0..patch_count {
     invariant every other: Patch {
@@ -128,10 +130,18 @@ pub fn Griddle.cook(edit self) {
     bottom = @stacks[patch].first() else continue
     @pieces[bottom] = @pieces[bottom].cooked(@heats[patch])
   }
+
+  prove every patch: Patch {
+    every height in 1..@stacks[patch].size {
+      copies(@stacks, @stacks[patch][height]) > 0 and not touches(@stacks, @stacks[patch][height])
+    }
+  } by {
+    only_bottom_touches(self, patch, height)
+  }
 }
 
 // The piece lies as it did, and only its lower face has browned, by this many levels.
-spec fn browned_below(now: Piece, before: Piece, levels: Int) -> Bool {
+pub spec fn browned_below(now: Piece, before: Piece, levels: Int) -> Bool {
   now.is_flipped == before.is_flipped
     and now.up() == before.up()
     and now.down() == before.down() + levels
@@ -141,8 +151,82 @@ spec fn touches(stacks: [Stack; patch_count], id: PieceId) -> Bool {
   any patch: Patch { stacks[patch].first() == id }
 }
 
+pub spec fn none_burnt(griddle: Griddle) -> Bool {
+  every id: PieceId {
+    copies(griddle.stacks, id) == 0 or not griddle.pieces[id].is_burnt()
+  }
+}
+
+spec fn only_bottoms_burnt(griddle: Griddle) -> Bool {
+  every patch: Patch {
+    every height in 1..griddle.stacks[patch].size {
+      not griddle.pieces[griddle.stacks[patch][height]].is_burnt()
+    }
+  }
+}
+
+// Since no piece is in two places, one that's above the bottom of its stack touches no patch.
+proof fn only_bottom_touches(griddle: Griddle, patch: Patch, height: Int) {
+  require 0 <= height < griddle.stacks[patch].size
+
+  spec id = griddle.stacks[patch][height]
+  claim copies(griddle.stacks, id) > 0 and touches(griddle.stacks, id) == (height == 0)
+
+  stack = griddle.stacks[patch]
+  prove stack.count(other => other == id) >= 1
+  prove if height > 0 and stack[0] == id { stack.count(other => other == id) >= 2 }
+  prove every p: Patch {
+    if griddle.stacks[p].first() == id { griddle.stacks[p].count(other => other == id) >= 1 }
+  }
+}
+
+// Removes the burnt pieces, and returns the patch that each one came from.
+pub fn Griddle.scrape_all(edit self) -> List<Patch> {
+  proved require only_bottoms_burnt(self)
+
+  claim @heats == old @heats and @pieces == old @pieces
+  claim @cooking_count() + result.size == (old self).cooking_count()
+  claim every id: PieceId {
+    copies(@stacks, id) == if @pieces[id].is_burnt() { 0 } else { copies(old @stacks, id) }
+  }
+
+  claim every patch: Patch {
+    @stacks[patch] == (old @stacks)[patch].filter(id => not @pieces[id].is_burnt())
+  }
+
+  claim every patch: Patch {
+    result.count_of(patch) == (old @stacks)[patch].size - @stacks[patch].size
+  }
+
+  var burnt = List<Patch>()
+  for patch in 0..patch_count {
+    invariant @heats == old @heats and @pieces == old @pieces
+    invariant @cooking_count() + burnt.size == (old self).cooking_count()
+    invariant every id: PieceId {
+      @pieces[id].is_burnt() or copies(@stacks, id) == copies(old @stacks, id)
+    }
+
+    invariant every other: Patch {
+      @stacks[other]
+        == if other < patch {
+          (old @stacks)[other].filter(id => not @pieces[id].is_burnt())
+        } else {
+          (old @stacks)[other]
+        }
+    }
+
+    invariant every other: Patch {
+      burnt.count_of(other) == (old @stacks)[other].size - @stacks[other].size
+    }
+
+    if @scrape(patch) { burnt.push(patch) }
+  }
+
+  burnt
+}
+
 // Removes the bottom piece of a stack if it's burnt, and says whether it was.
-pub fn Griddle.scrape(edit self, patch: Patch) -> Bool {
+fn Griddle.scrape(edit self, patch: Patch) -> Bool {
   claim @heats == old @heats and @pieces == old @pieces
   claim @cooking_count() == (old self).cooking_count() - if result { 1 } else { 0 }
   claim every id: PieceId {
@@ -165,6 +249,7 @@ pub fn Griddle.scrape(edit self, patch: Patch) -> Bool {
 pub fn Griddle.harvest(edit self, last: Patch) -> List<Patch> {
   claim @heats == old @heats and @pieces == old @pieces
   claim @cooking_count() + result.size == (old self).cooking_count()
+  claim every id: PieceId { copies(@stacks, id) <= copies(old @stacks, id) }
   claim every id: PieceId {
     @pieces[id].is_finished() or copies(@stacks, id) == copies(old @stacks, id)
   }
