@@ -1,5 +1,5 @@
 // Turns and scores.
-import ./griddle { Griddle, PieceId, copies, none_burnt, piece_count }
+import ./griddle { Griddle, PieceId, copies, is_harvested, none_burnt, piece_count }
 import ./piece { Piece }
 import ./ring { Patch, Player, owner, patch_count }
 import ./rules
@@ -84,17 +84,60 @@ pub fn Game.play(edit self, from: Patch) -> Turn {
 
   claim @griddle.heats == old @griddle.heats
   claim rules.cooked_once(old @griddle, from, @griddle.pieces)
+  claim every patch: Patch {
+    @griddle.stacks[patch] == rules.left_on(old @griddle, from, @griddle.pieces, patch)
+  }
+
+  // What the turn reports is what happened.
+  claim result.player == old @mover and result.from == from
+  claim result.last == rules.last_patch(old @griddle, from)
+  claim every patch: Patch {
+    result.burnt.count_of(patch) == rules.burnt_on(old @griddle, from, @griddle.pieces, patch)
+  }
+
+  claim every patch: Patch {
+    result.served.count_of(patch) == rules.served_from(old @griddle, from, @griddle.pieces, patch)
+  }
+
+  // A burnt piece counts against the owner of its patch, and a served one for whoever moved.
+  claim @human.burnt == old @human.burnt + result.burnt.count(patch => patch < 4)
+  claim @computer.burnt == old @computer.burnt + result.burnt.count(patch => patch >= 4)
+  claim @human.served
+    == old @human.served + if old @mover == :human { result.served.size } else { 0 }
+  claim @computer.served
+    == old @computer.served + if old @mover == :computer { result.served.size } else { 0 }
+
+  // The other player moves next, unless they have nothing to lift.
+  claim (@mover != old @mover) == any patch: Patch {
+    (patch < 4) != (old @mover == :human) and @griddle.stacks[patch].size > 0
+  }
 
   player = @mover
   last = @griddle.sow(from)
   @griddle.cook()
   prove rules.cooked_once(old @griddle, from, @griddle.pieces)
 
+  spec cooked = @griddle
   burnt = @griddle.scrape_all()
+  spec scraped = @griddle
+  prove every patch: Patch {
+    scraped.stacks[patch].count(id => cooked.pieces[id].is_finished())
+      == cooked.stacks[patch].count(id => cooked.pieces[id].is_finished())
+  }
+
   @human.burnt += burnt.count(patch => owner(patch) == :human)
   @computer.burnt += burnt.count(patch => owner(patch) == :computer)
 
+  prove every patch: Patch {
+    is_harvested(scraped.stacks, scraped.pieces, last, patch)
+      == rules.is_reached(old @griddle, from, scraped.pieces, patch)
+  }
+
   served = @griddle.harvest(last)
+  prove every patch: Patch {
+    served.count_of(patch) == rules.served_from(old @griddle, from, @griddle.pieces, patch)
+  }
+
   match player {
     :human => @human.served += served.size
     :computer => @computer.served += served.size
@@ -107,6 +150,7 @@ pub fn Game.play(edit self, from: Patch) -> Turn {
 // A player with nothing to lift passes.
 fn next_mover(griddle: Griddle, due: Player) -> Player {
   claim griddle.cooking_count() == 0 or has_stack(griddle, result)
+  claim (result == due) == has_stack(griddle, due)
 
   if has_stack(griddle, due) { due } else { due.opponent() }
 }

@@ -195,7 +195,7 @@ pub fn Griddle.scrape_all(edit self) -> List<Patch> {
   }
 
   claim every patch: Patch {
-    result.count_of(patch) == (old @stacks)[patch].size - @stacks[patch].size
+    result.count_of(patch) == (old @stacks)[patch].count(id => @pieces[id].is_burnt())
   }
 
   var burnt = List<Patch>()
@@ -263,7 +263,12 @@ pub fn Griddle.harvest(edit self, last: Patch) -> List<Patch> {
   }
 
   claim every patch: Patch {
-    result.count_of(patch) == (old @stacks)[patch].size - @stacks[patch].size
+    result.count_of(patch)
+      == if is_harvested(old @stacks, @pieces, last, patch) {
+        (old @stacks)[patch].count(id => @pieces[id].is_finished())
+      } else {
+        0
+      }
   }
 
   var served = List<Patch>()
@@ -302,7 +307,7 @@ pub fn Griddle.harvest(edit self, last: Patch) -> List<Patch> {
 }
 
 // A harvest reaches a patch if there's a finished piece on it, on `last`, and on each one between.
-spec fn is_harvested(
+pub spec fn is_harvested(
   stacks: [Stack; patch_count],
   pieces: [Piece; piece_count],
   last: Patch,

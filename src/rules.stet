@@ -1,12 +1,16 @@
 // What a whole turn has to do, for the claims on `Game.play`. `before` is the griddle as the turn
 // began, `from` is the patch that was lifted, and `pieces` are as the turn left them.
-import ./griddle { Griddle, PieceId, browned_below, piece_count, sown }
+import ./griddle {
+  Griddle, PieceId, browned_below, holds_finished, piece_count, sown, steps_behind,
+}
 import ./piece { Piece }
 import ./ring { Patch }
 
+pub type Pieces = [Piece; piece_count]
+
 // The lifted pieces have been turned over, and no others. Then each piece at the bottom of a stack
 // has browned below, by the heat of its patch, and no other face has changed.
-pub spec fn cooked_once(before: Griddle, from: Patch, pieces: [Piece; piece_count]) -> Bool {
+pub spec fn cooked_once(before: Griddle, from: Patch, pieces: Pieces) -> Bool {
   every id: PieceId {
     was = before.pieces[id]
     landed = if before.stacks[from].has(id) { was.flipped() } else { was }
@@ -24,4 +28,39 @@ pub spec fn cooked_once(before: Griddle, from: Patch, pieces: [Piece; piece_coun
 
 spec fn is_bottom(before: Griddle, from: Patch, patch: Patch, id: PieceId) -> Bool {
   sown(before.stacks, from, patch).first() == id
+}
+
+// Where the last of the lifted pieces falls.
+pub spec fn last_patch(before: Griddle, from: Patch) -> Patch {
+  (from + before.stacks[from].size) % 8
+}
+
+// The harvest reaches a patch if there's a finished piece on it, on the patch where the sowing
+// ended, and on each one between.
+pub spec fn is_reached(before: Griddle, from: Patch, pieces: Pieces, patch: Patch) -> Bool {
+  last = last_patch(before, from)
+  every other: Patch {
+    if steps_behind(last, other) <= steps_behind(last, patch) {
+      holds_finished(sown(before.stacks, from, other), pieces)
+    }
+  }
+}
+
+// The stack that the turn leaves on a patch.
+pub spec fn left_on(before: Griddle, from: Patch, pieces: Pieces, patch: Patch) -> [PieceId] {
+  unburnt = sown(before.stacks, from, patch).filter(id => not pieces[id].is_burnt())
+  if is_reached(before, from, pieces, patch) {
+    unburnt.filter(id => not pieces[id].is_finished())
+  } else {
+    unburnt
+  }
+}
+
+pub spec fn burnt_on(before: Griddle, from: Patch, pieces: Pieces, patch: Patch) -> Int {
+  sown(before.stacks, from, patch).count(id => pieces[id].is_burnt())
+}
+
+pub spec fn served_from(before: Griddle, from: Patch, pieces: Pieces, patch: Patch) -> Int {
+  if not is_reached(before, from, pieces, patch) { return 0 }
+  sown(before.stacks, from, patch).count(id => pieces[id].is_finished())
 }
