@@ -38,6 +38,8 @@ fn Candidate.beats(self, other: Candidate) -> Bool {
 // answer is exact if it lies between `at_least` and `at_most`, and otherwise only says which side
 // of them it's on. A pass gives one side two turns running, so the sides can't just alternate.
 fn outlook(game: Game, player: Player, depth: Int, at_least: Int, at_most: Int) -> Int {
+  decreases game.turns_left()
+
   if depth == 0 or game.is_over() { return game.lead(player) }
 
   var low = at_least, high = at_most

@@ -23,6 +23,11 @@ pub type Game {
   claim none_burnt(@griddle)
   // No face of any piece ever gets paler.
   claim every method { none_paler(@griddle.pieces, (old self).griddle.pieces) }
+  // Every game ends, within 640 turns, since each change uses up some of what's left.
+  claim every method { self == old self or @turns_left() < (old self).turns_left() }
+
+// No game goes on for more turns than this.
+pub spec fn Game.turns_left(self) -> Int { rules.browning_left(@griddle.pieces) }
 
 spec fn none_paler(now: [Piece; piece_count], before: [Piece; piece_count]) -> Bool {
   every id in 0..piece_count {
@@ -75,6 +80,9 @@ pub fn Game.refusal(self, from: Patch) -> Refusal? {
 pub fn Game.play(edit self, from: Patch) -> Turn {
   proved require @refusal(from) is none
 
+  claim terminates
+  claim @turns_left() < (old self).turns_left()
+
   // A piece leaves the griddle only if it's finished or burnt.
   claim every id: PieceId {
     @griddle.pieces[id].is_finished()
@@ -116,6 +124,7 @@ pub fn Game.play(edit self, from: Patch) -> Turn {
   last = @griddle.sow(from)
   @griddle.cook()
   prove rules.cooked_once(old @griddle, from, @griddle.pieces)
+  proof rules.cooking_uses_some_up(old @griddle, from, @griddle.pieces)
 
   spec cooked = @griddle
   burnt = @griddle.scrape_all()

@@ -98,6 +98,8 @@ pub spec fn sown(stacks: [Stack; patch_count], from: Patch, patch: Patch) -> [Pi
 // Which of the first `count` pieces to fall land on a patch, in order. The nth piece from the top
 // of the lifted stack lands n patches further round the ring.
 spec fn dropped(lifted: [PieceId], from: Patch, patch: Patch, count: Int) -> [PieceId] {
+  claim if 1 <= count <= lifted.size and patch == (from + 1) % 8 { result.first() == lifted.last() }
+
   if count <= 0 or count > lifted.size { return [] }
   earlier = dropped(lifted, from, patch, count - 1)
   if (from + count) % 8 == patch { earlier + [lifted[lifted.size - count]] } else { earlier }

@@ -1,7 +1,8 @@
 // What a whole turn has to do, for the claims on `Game.play`. `before` is the griddle as the turn
 // began, `from` is the patch that was lifted, and `pieces` are as the turn left them.
 import ./griddle {
-  Griddle, PieceId, browned_below, holds_finished, piece_count, sown, steps_behind,
+  Griddle, PieceId, browned_below, copies, none_burnt, holds_finished, piece_count, sown,
+  steps_behind,
 }
 import ./piece { Piece }
 import ./ring { Patch }
@@ -63,4 +64,42 @@ pub spec fn burnt_on(before: Griddle, from: Patch, pieces: Pieces, patch: Patch)
 pub spec fn served_from(before: Griddle, from: Patch, pieces: Pieces, patch: Patch) -> Int {
   if not is_reached(before, from, pieces, patch) { return 0 }
   sown(before.stacks, from, patch).count(id => pieces[id].is_finished())
+}
+
+// How much more all the faces could brown before they're burnt. Every turn uses some of it up.
+pub spec fn browning_left(pieces: Pieces) -> Int {
+  claim 0 <= result <= 640
+
+  range_list(0, piece_count).sum(id => levels_left(pieces[id]))
+}
+
+spec fn levels_left(piece: Piece) -> Int { max(10 - piece.front, 0) + max(10 - piece.back, 0) }
+
+// Some patch has a piece on it, which isn't burnt yet, and that piece browns.
+pub proof fn cooking_uses_some_up(before: Griddle, from: Patch, pieces: Pieces) {
+  require cooked_once(before, from, pieces) and none_burnt(before) and before.stacks[from].size > 0
+
+  claim browning_left(pieces) < browning_left(before.pieces)
+
+  prove every id: PieceId { levels_left(pieces[id]) <= levels_left(before.pieces[id]) }
+
+  next: Patch = (from + 1) % 8
+  top = before.stacks[from][before.stacks[from].size - 1]
+  prove sown(before.stacks, from, next).first() == (before.stacks[next].first() else top)
+  bottom = before.stacks[next].first() else top
+  prove copies(before.stacks, bottom) > 0
+  prove is_bottom(before, from, next, bottom)
+  prove levels_left(pieces[bottom]) < levels_left(before.pieces[bottom])
+  ids = range_list(0, piece_count)
+  sum_le(
+    ids,
+    id => levels_left(pieces[id]) + if id == bottom { 1 } else { 0 },
+    id => levels_left(before.pieces[id]),
+  )
+  sum_differs_at(
+    ids,
+    bottom,
+    id => levels_left(pieces[id]) + if id == bottom { 1 } else { 0 },
+    id => levels_left(pieces[id]),
+  )
 }

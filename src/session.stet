@@ -31,6 +31,8 @@ pub type Session { pub readonly game: Game, skill: Skill, has_quit: Bool = false
 
 // Returns the session, and the lines that lead up to the human's first move.
 pub fn start(take opening: Game, skill: Skill) -> (Session, List<Text>) {
+  claim terminates
+
   var game = opening
   var lines = board.draw(game)
   lines.append(computer_turns(edit game, skill))
@@ -51,7 +53,14 @@ pub fn Session.prompt(self) -> Text {
 pub fn Session.respond(edit self, command: Command) -> List<Text> {
   require @is_open()
 
-  // Only lifting one of your own stacks changes the game.
+  claim terminates
+
+  // Lifting one of your own stacks always brings the end nearer.
+  claim if command is :lift(from) and from < 4 and (old @game).griddle.stacks[from].size > 0 {
+    @game.turns_left() < (old @game).turns_left()
+  }
+
+  // Nothing else changes the game.
   claim identical(@game, old @game)
     or (command is :lift(from) and from < 4 and (old @game).griddle.stacks[from].size > 0)
 
@@ -104,9 +113,13 @@ fn refusal_text(refusal: game.Refusal, from: Patch) -> Text {
 // Plays for the computer until it's the human's turn or the game is over.
 fn computer_turns(edit game: Game, skill: Skill) -> List<Text> {
   claim game.is_over() or game.mover == :human
+  claim game.turns_left() <= (old game).turns_left()
 
   var lines = List<Text>()
   while not game.is_over() and game.mover == :computer {
+    invariant game.turns_left() <= (old game).turns_left()
+    decreases game.turns_left()
+
     turn = game.play(computer.choose(game, skill.depth))
     lines.append(report(turn, game))
   }
