@@ -21,6 +21,8 @@ pub type Game {
   claim @griddle.cooking_count() == 0 or has_stack(@griddle, @mover)
   // No burnt piece is left on the griddle.
   claim none_burnt(@griddle)
+  // The points lost are just the pieces that are burnt, so none of those is counted as served.
+  claim @human.burnt + @computer.burnt == rules.burnt_count(@griddle.pieces)
   // No face of any piece ever gets paler.
   claim every method { none_paler(@griddle.pieces, (old self).griddle.pieces) }
   // Every game ends, within 640 turns, since each change uses up some of what's left.
@@ -134,6 +136,10 @@ pub fn Game.play(edit self, from: Patch) -> Turn {
       == cooked.stacks[patch].count(id => cooked.pieces[id].is_finished())
   }
 
+  proof rules.newly_burnt(old @griddle, cooked, scraped)
+  prove burnt.count(patch => owner(patch) == :human)
+      + burnt.count(patch => owner(patch) == :computer)
+    == burnt.size
   @human.burnt += burnt.count(patch => owner(patch) == :human)
   @computer.burnt += burnt.count(patch => owner(patch) == :computer)
 

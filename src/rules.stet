@@ -1,7 +1,9 @@
 // What a whole turn has to do, for the claims on `Game.play`. `before` is the griddle as the turn
 // began, `from` is the patch that was lifted, and `pieces` are as the turn left them.
+part proofs/rules
+
 import ./griddle {
-  Griddle, PieceId, browned_below, copies, none_burnt, holds_finished, piece_count, sown,
+  Griddle, PieceId, Stack, browned_below, copies, holds_finished, none_burnt, piece_count, sown,
   steps_behind,
 }
 import ./piece { Piece }
@@ -75,31 +77,6 @@ pub spec fn browning_left(pieces: Pieces) -> Int {
 
 spec fn levels_left(piece: Piece) -> Int { max(10 - piece.front, 0) + max(10 - piece.back, 0) }
 
-// Some patch has a piece on it, which isn't burnt yet, and that piece browns.
-pub proof fn cooking_uses_some_up(before: Griddle, from: Patch, pieces: Pieces) {
-  require cooked_once(before, from, pieces) and none_burnt(before) and before.stacks[from].size > 0
-
-  claim browning_left(pieces) < browning_left(before.pieces)
-
-  prove every id: PieceId { levels_left(pieces[id]) <= levels_left(before.pieces[id]) }
-
-  next: Patch = (from + 1) % 8
-  top = before.stacks[from][before.stacks[from].size - 1]
-  prove sown(before.stacks, from, next).first() == (before.stacks[next].first() else top)
-  bottom = before.stacks[next].first() else top
-  prove copies(before.stacks, bottom) > 0
-  prove is_bottom(before, from, next, bottom)
-  prove levels_left(pieces[bottom]) < levels_left(before.pieces[bottom])
-  ids = range_list(0, piece_count)
-  sum_le(
-    ids,
-    id => levels_left(pieces[id]) + if id == bottom { 1 } else { 0 },
-    id => levels_left(before.pieces[id]),
-  )
-  sum_differs_at(
-    ids,
-    bottom,
-    id => levels_left(pieces[id]) + if id == bottom { 1 } else { 0 },
-    id => levels_left(pieces[id]),
-  )
+pub spec fn burnt_count(pieces: Pieces) -> Int {
+  range_list(0, piece_count).sum(id => Int(pieces[id].is_burnt()))
 }
