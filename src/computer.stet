@@ -1,5 +1,6 @@
 // Chooses a move by looking ahead. What it values is the lead in points, so it both hunts for
 // harvests and steers pieces to burn on the other half.
+import ./best_play { best_below, best_lead, harvest_size, is_better, no_move_beats, played }
 import ./game { Game }
 import ./ring { Patch, Player, patch_count }
 
@@ -14,12 +15,35 @@ pub table Skill | depth: Int {
 pub fn choose(game: Game, depth: Int) -> Patch {
   require not game.is_over() and depth >= 1
 
+  claim never panics except ["deep recursion"]
+  claim game.refusal(result) is none
+  claim every other: Patch {
+    if other != result and game.refusal(other) is none { is_better(game, depth, result, other) }
+  }
+
   var best: Candidate? = none
   for from in 0..patch_count {
+    invariant if best is some(leader) {
+      leader.from < from
+        and game.refusal(leader.from) is none
+        and leader.lead == best_lead(played(game, leader.from), game.mover, depth - 1)
+        and leader.harvest == harvest_size(game, leader.from)
+    }
+
+    invariant every other in 0..from {
+      if game.refusal(other) is none {
+        best is some(leader)
+          and (other == leader.from or is_better(game, depth, leader.from, other))
+      }
+    }
+
     if game.refusal(from) is not none { continue }
     var next = copy game
     turn = next.play(from)
+    prove next == played(game, from)
     lead = outlook(next, game.mover, depth - 1, Int.min_value(), Int.max_value())
+    prove lead == best_lead(played(game, from), game.mover, depth - 1)
+    prove turn.served.size == harvest_size(game, from)
     candidate = Candidate { from, lead, harvest: turn.served.size }
     if best is some(leader) and not candidate.beats(leader) { continue }
     best = candidate
@@ -38,16 +62,38 @@ fn Candidate.beats(self, other: Candidate) -> Bool {
 // answer is exact if it lies between `at_least` and `at_most`, and otherwise only says which side
 // of them it's on. A pass gives one side two turns running, so the sides can't just alternate.
 fn outlook(game: Game, player: Player, depth: Int, at_least: Int, at_most: Int) -> Int {
+  proved require depth >= 0 and at_least < at_most
+
+  claim min(max(result, at_least), at_most)
+    == min(max(best_lead(game, player, depth), at_least), at_most)
   decreases game.turns_left()
 
   if depth == 0 or game.is_over() { return game.lead(player) }
 
   var low = at_least, high = at_most
   for from in 0..patch_count {
+    invariant low < high
+    invariant if game.mover == player {
+      low == max(at_least, best_below(game, player, depth, from)) and high == at_most
+    } else {
+      low == at_least and high == min(at_most, best_below(game, player, depth, from))
+    }
+
     if game.refusal(from) is not none { continue }
     var next = copy game
     _ = next.play(from)
+    prove next == played(game, from)
     lead = outlook(next, player, depth - 1, low, high)
+    spec exact = best_lead(played(game, from), player, depth - 1)
+    prove min(max(lead, low), high) == min(max(exact, low), high)
+    prove if game.mover == player {
+      exact <= best_lead(game, player, depth)
+    } else {
+      exact >= best_lead(game, player, depth)
+    } by {
+      no_move_beats(game, player, depth, from, patch_count)
+    }
+
     if game.mover == player { low = max(low, lead) } else { high = min(high, lead) }
     if low >= high { break }
   }

@@ -50,7 +50,11 @@ pub fn Game.new(take griddle: Griddle, first: Player) -> Game {
   Game { griddle, mover }
 }
 
-pub fn Game.is_over(self) -> Bool { @griddle.cooking_count() == 0 }
+pub fn Game.is_over(self) -> Bool {
+  claim result == every patch: Patch { @griddle.stacks[patch].size == 0 }
+
+  @griddle.cooking_count() == 0
+}
 
 pub fn Game.tally(self, player: Player) -> Tally {
   match player {
@@ -61,6 +65,9 @@ pub fn Game.tally(self, player: Player) -> Tally {
 
 // How many points ahead the player is, or behind if it's negative.
 pub fn Game.lead(self, player: Player) -> Int {
+  spec human_lead = (@human.served - @human.burnt) - (@computer.served - @computer.burnt)
+  claim result == if player == :human { human_lead } else { -human_lead }
+
   @tally(player).score() - @tally(player.opponent()).score()
 }
 
@@ -82,6 +89,7 @@ pub fn Game.refusal(self, from: Patch) -> Refusal? {
 pub fn Game.play(edit self, from: Patch) -> Turn {
   proved require @refusal(from) is none
 
+  claim never panics
   claim terminates
   claim @turns_left() < (old self).turns_left()
 

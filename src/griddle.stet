@@ -111,6 +111,9 @@ spec fn same_browning(a: [Piece; piece_count], b: [Piece; piece_count]) -> Bool 
 
 // Browns the face that touches each patch.
 pub fn Griddle.cook(edit self) {
+  proved require none_burnt(self)
+
+  claim never panics
   claim @heats == old @heats and @stacks == old @stacks
   claim every patch: Patch {
     if @stacks[patch].first() is some(id) {
@@ -120,7 +123,7 @@ pub fn Griddle.cook(edit self) {
 
   claim every id: PieceId { touches(@stacks, id) or @pieces[id] == (old @pieces)[id] }
   claim every id: PieceId { copies(@stacks, id) > 0 or @pieces[id] == (old @pieces)[id] }
-  claim if none_burnt(old self) { only_bottoms_burnt(self) }
+  claim only_bottoms_burnt(self)
 
   for patch in 0..patch_count {
     invariant every other: Patch {
@@ -130,6 +133,7 @@ pub fn Griddle.cook(edit self) {
     }
 
     bottom = @stacks[patch].first() else continue
+    proof only_bottom_touches(old self, patch, 0)
     @pieces[bottom] = @pieces[bottom].cooked(@heats[patch])
   }
 
