@@ -8,6 +8,12 @@ import ./story
 pub type Command = lift(Patch) | preview(Patch) | hint | board | help | quit | unknown
 
 pub fn parse(line: Str) -> Command {
+  // A line is a move just if it's a patch's number, by itself.
+  claim every patch: Patch {
+    (result == :lift(patch))
+      == (line.lower_ascii().word_list() is [word] and parsed_int(word) == patch + 1)
+  }
+
   lowered = line.lower_ascii()
   match lowered.words().list() {
     ["hint"] => :hint
@@ -113,6 +119,10 @@ fn refusal_text(refusal: game.Refusal, from: Patch) -> Text {
 // Plays for the computer until it's the human's turn or the game is over.
 fn computer_turns(edit game: Game, skill: Skill) -> List<Text> {
   claim game.is_over() or game.mover == :human
+
+  // The computer never takes the human's turn, or scores for them.
+  claim if (old game).mover == :human { game == old game }
+  claim game.human.served == (old game).human.served
   claim game.turns_left() <= (old game).turns_left()
 
   var lines = List<Text>()
