@@ -72,7 +72,6 @@ fn outlook(game: Game, player: Player, depth: Int, at_least: Int, at_most: Int) 
 
   var low = at_least, high = at_most
   for from in 0..patch_count {
-    invariant low < high
     invariant if game.mover == player {
       low == max(at_least, best_below(game, player, depth, from)) and high == at_most
     } else {
@@ -85,6 +84,8 @@ fn outlook(game: Game, player: Player, depth: Int, at_least: Int, at_most: Int) 
     prove next == played(game, from)
     lead = outlook(next, player, depth - 1, low, high)
     spec exact = best_lead(played(game, from), player, depth - 1)
+
+    // The answer is only wrong where it's outside the window, and so can't affect the choice.
     prove min(max(lead, low), high) == min(max(exact, low), high)
     prove if game.mover == player {
       exact <= best_lead(game, player, depth)

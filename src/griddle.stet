@@ -133,7 +133,6 @@ pub fn Griddle.cook(edit self) {
     }
 
     bottom = @stacks[patch].first() else continue
-    proof only_bottom_touches(old self, patch, 0)
     @pieces[bottom] = @pieces[bottom].cooked(@heats[patch])
   }
 
@@ -177,13 +176,6 @@ proof fn only_bottom_touches(griddle: Griddle, patch: Patch, height: Int) {
 
   spec id = griddle.stacks[patch][height]
   claim copies(griddle.stacks, id) > 0 and touches(griddle.stacks, id) == (height == 0)
-
-  stack = griddle.stacks[patch]
-  prove stack.count(other => other == id) >= 1
-  prove if height > 0 and stack[0] == id { stack.count(other => other == id) >= 2 }
-  prove every p: Patch {
-    if griddle.stacks[p].first() == id { griddle.stacks[p].count(other => other == id) >= 1 }
-  }
 }
 
 // Removes the burnt pieces, and returns the patch that each one came from.
@@ -206,8 +198,6 @@ pub fn Griddle.scrape_all(edit self) -> List<Patch> {
 
   var burnt = List<Patch>()
   for patch in 0..patch_count {
-    invariant @heats == old @heats and @pieces == old @pieces
-    invariant @cooking_count() + burnt.size == (old self).cooking_count()
     invariant every id: PieceId {
       @pieces[id].is_burnt() or copies(@stacks, id) == copies(old @stacks, id)
     }

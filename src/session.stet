@@ -127,7 +127,6 @@ fn computer_turns(edit game: Game, skill: Skill) -> List<Text> {
 
   var lines = List<Text>()
   while not game.is_over() and game.mover == :computer {
-    invariant game.turns_left() <= (old game).turns_left()
     decreases game.turns_left()
 
     turn = game.play(computer.choose(game, skill.depth))

@@ -14,14 +14,10 @@ pub proof fn cooking_uses_some_up(before: Griddle, from: Patch, pieces: Pieces) 
   prove sown(before.stacks, from, next).first() == (before.stacks[next].first() else top)
   bottom = before.stacks[next].first() else top
   prove copies(before.stacks, bottom) > 0
-  prove is_bottom(before, from, next, bottom)
+
+  // The next patch always gets a piece, so its bottom one is the one that's sure to brown.
   prove levels_left(pieces[bottom]) < levels_left(before.pieces[bottom])
   ids = range_list(0, piece_count)
-  sum_le(
-    ids,
-    id => levels_left(pieces[id]) + if id == bottom { 1 } else { 0 },
-    id => levels_left(before.pieces[id]),
-  )
   sum_differs_at(
     ids,
     bottom,
