@@ -50,6 +50,8 @@ test "a burnt piece is scraped off, and the one above it comes down as it lay" {
 
 // A griddle where the even pieces are finished, and the odd ones are browned on only one side.
 fn half_finished(stacks: [Stack; patch_count]) -> Griddle {
+  proved require every id: PieceId { copies(stacks, id) <= 1 }
+
   var griddle = Griddle { ..raw_griddle(), stacks }
   for id in 0..piece_count { griddle.pieces[id] = Piece { front: 9, back: 2 - id % 2 } }
   griddle

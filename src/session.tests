@@ -60,3 +60,4 @@ test "the prompt leaves out a patch that's empty" {
 }
 
 expect parse("q") == :quit and parse("?") == :help and parse(" Board ") == :board
+expect parse("Hint") == :hint
