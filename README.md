@@ -53,20 +53,50 @@ or `quit`.
 
 ## What's proved
 
-- Pieces served, burnt and still cooking always add up to 32, and none is in two stacks.
-- No face of any piece ever gets paler.
-- Cooking browns the lower face of each bottom piece by its patch's heat, and no other face.
-  Sowing, scraping and serving brown nothing.
-- A harvest takes only finished pieces, and scraping takes only burnt ones.
-- Both players lift only their own stacks, and whoever's turn it is has one to lift.
-- No command changes the game, except lifting one of your stacks.
+In every position:
+
+- Pieces served, burnt and still cooking add up to 32, and none is in two stacks.
+- No burnt piece is left on the griddle, and the points lost are as many as the pieces that burnt.
+- Whoever's turn it is has a stack to lift, until the griddle is empty.
+
+Of every whole turn (the claims on `Game.play`, in the terms of src/rules.stet):
+
+- The mover lifts one of their own stacks. Its pieces are turned over, and no others. They land old
+  top first, one on top of each following patch, lapping the ring if there are enough.
+- Then the lower face of each bottom piece browns once, by its patch's heat. No other face changes,
+  and none ever gets paler.
+- Every burnt piece is scraped off, and costs the owner of its patch a point.
+- The harvest takes all the finished pieces from where the sowing ended, and from each patch behind
+  it up to the first that has none. It takes nothing else, and each one scores for the mover.
+- All the other pieces stay where they were or where they fell, in order.
+- The other player moves next, unless they have nothing to lift.
+- A turn can't crash, and every game ends within 640 turns. That bound is loose: a usual game takes
+  about 26.
+
+Of the computer and your commands:
+
+- For any depth that it's given, the search picks the move that trying every line would: the largest
+  lead, then the longest harvest, then the lowest patch (src/best_play.stet).
+- A line is read as a move just if it's a patch's number, by itself. No command changes the game,
+  except lifting one of your stacks, which always does. After each, it's your turn or the game is
+  over.
+- No command makes the program loop forever. How long the computer thinks isn't proved.
 
 ## What's only tested
 
-- Where sown pieces land and which way up, the order of a turn's steps, how far a harvest runs,
-  who gets each point, passing, and that games end. Random whole games are compared with a
-  separate model of the rules.
-- That the computer picks the best move it can see, against a search with no pruning.
-- The deal, reading your lines, and everything that's printed.
+The proofs stop at the game's state, and say nothing about the text that describes it.
 
-Arithmetic, and that the computer finds a move, are checked at run time.
+- That the levels look 1, 4 and 12 turns ahead, and that a hint is the hard computer's choice.
+- That the stack you name is the one that's played, and that the computer then plays its choice.
+- The deal, who moves first, the options, the exit codes, and reading the commands that aren't moves.
+- Everything that's printed, including the prompt, previews, the verdict, and the order in which a
+  harvest's patches are named.
+
+Random whole games are also compared with a separate model of the rules, and the search with plain
+minimax.
+
+## What's checked at run time
+
+- That a game starts with 32 pieces and none of them burnt.
+- That the computer isn't asked to move, and no command is carried out, once the game is over.
+- Arithmetic and indexes outside a turn and the search, such as in drawing the board.
