@@ -1,4 +1,5 @@
 // The conversation with the player: a line comes in, and lines go out.
+import ./best_play { played }
 import ./board
 import ./computer { Skill }
 import ./game { Game, Turn }
@@ -8,6 +9,8 @@ import ./story
 pub type Command = lift(Patch) | preview(Patch) | hint | board | help | quit | unknown
 
 pub fn parse(line: Str) -> Command {
+  claim terminates
+
   // A line is a move just if it's a patch's number, by itself.
   claim every patch: Patch {
     (result == :lift(patch))
@@ -38,6 +41,7 @@ pub type Session { pub readonly game: Game, skill: Skill, has_quit: Bool = false
 // Returns the session, and the lines that lead up to the human's first move.
 pub fn start(take opening: Game, skill: Skill) -> (Session, List<Text>) {
   claim terminates
+  claim result.0.skill == skill and result.0.game == after_replies(opening, skill.depth)
 
   var game = opening
   var lines = board.draw(game)
@@ -48,6 +52,8 @@ pub fn start(take opening: Game, skill: Skill) -> (Session, List<Text>) {
 pub fn Session.is_open(self) -> Bool { not @has_quit and not @game.is_over() }
 
 pub fn Session.prompt(self) -> Text {
+  claim terminates
+
   var choices = List<Text>()
   for patch in 0..patch_count {
     if @game.refusal(patch) is none { choices.push("{board.number(patch)}") }
@@ -60,6 +66,12 @@ pub fn Session.respond(edit self, command: Command) -> List<Text> {
   require @is_open()
 
   claim terminates
+  claim @skill == old @skill
+
+  // The stack that you name is the one that's played, and then only the computer's replies.
+  claim if command is :lift(from) {
+    @game == after_replies(played(old @game, from), @skill.depth)
+  }
 
   // Lifting one of your own stacks always brings the end nearer.
   claim if command is :lift(from) and from < 4 and (old @game).griddle.stacks[from].size > 0 {
@@ -119,6 +131,7 @@ fn refusal_text(refusal: game.Refusal, from: Patch) -> Text {
 // Plays for the computer until it's the human's turn or the game is over.
 fn computer_turns(edit game: Game, skill: Skill) -> List<Text> {
   claim game.is_over() or game.mover == :human
+  claim game == after_replies(old game, skill.depth)
 
   // The computer never takes the human's turn, or scores for them.
   claim if (old game).mover == :human { game == old game }
@@ -127,13 +140,35 @@ fn computer_turns(edit game: Game, skill: Skill) -> List<Text> {
 
   var lines = List<Text>()
   while not game.is_over() and game.mover == :computer {
+    invariant after_replies(game, skill.depth) == after_replies(old game, skill.depth)
     decreases game.turns_left()
 
-    turn = game.play(computer.choose(game, skill.depth))
+    from = computer.choose(game, skill.depth)
+    prove reply(game, skill.depth) == from
+    spec next = played(game, from)
+    turn = game.play(from)
+    prove game == next
     lines.append(report(turn, game))
   }
 
   lines
+}
+
+// The game once the computer has played its choice, for as long as it has the move.
+spec fn after_replies(game: Game, depth: Int) -> Game {
+  decreases game.turns_left()
+
+  from = reply(game, depth) else return game
+  next = played(game, from)
+
+  // Every move brings the end nearer. The test is only here to show that the recursion ends.
+  if next.turns_left() < game.turns_left() { after_replies(next, depth) } else { next }
+}
+
+// For claims. A recursive spec function can only call the search through an optional result.
+fn reply(game: Game, depth: Int) -> Patch? {
+  if game.is_over() or game.mover == :human or depth < 1 { return none }
+  computer.choose(game, depth)
 }
 
 fn report(turn: Turn, game: Game) -> List<Text> {
