@@ -1,3 +1,5 @@
+import random
+import ./deal { deal }
 import ./griddle { piece_count }
 import ./piece { Piece }
 
@@ -32,4 +34,52 @@ test "the board shows stacks from the bottom up, with their heat and marks" {
       You: 1 served - 0 burnt = 1
       Still cooking: 30
     """
+}
+
+// What a player sees in a patch's column, from the bottom up, if they look above its label.
+fn read_stack(lines: [Text], patch: Patch) -> List<Text> {
+  label = "[ {patch + 1} ]"
+  row = lines.find_where(line => line.contains(label)) else panic("the patch isn't drawn")
+  column = lines[row].find_bytes(label) else panic("the label is in this line")
+  var cells = List<Text>()
+  for line in reverse lines[1..row] {
+    cell = line.pad_end(column + 5)[column..column + 5].trim()
+    if not cell.contains("/") { break }
+    cells.push(cell)
+  }
+
+  cells
+}
+
+fn expected_stack(griddle: Griddle, patch: Patch) -> List<Text> {
+  var cells = List<Text>()
+  for height, id in griddle.stacks[patch] {
+    (up, down) = (griddle.pieces[id].up(), griddle.pieces[id].down())
+    star = if up >= 2 and down >= 2 { "*" } else { "" }
+    warning = if height == 0 and down + griddle.heats[patch] >= 10 { "!" } else { "" }
+    cells.push("{star}{up}/{down}{warning}")
+  }
+
+  cells
+}
+
+test "all through a game, every piece is shown, and one marked ! burns unless it's lifted" (
+  seed: Int,
+) {
+  var game = Game.new(deal(seed), :human), rng = random.stream(seed, 1)
+  while not game.is_over() {
+    from: Patch = rng.below(8)
+    if game.refusal(from) is not none { continue }
+    lines = draw(game)
+    for patch in 0..8 {
+      expect read_stack(lines, patch) == expected_stack(game.griddle, patch)
+    }
+
+    turn = game.play(from)
+    for patch in 0..8 {
+      if patch != from and read_stack(lines, patch).first() is some(bottom) {
+        expect bottom.ends_with("!") == turn.burnt.has(patch)
+      }
+    }
+  }
 }
