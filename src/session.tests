@@ -53,6 +53,63 @@ test "the prompt offers just the stacks that can be lifted, and only lifting one
   expect session.game.is_over()
 }
 
+// Makes a move, and returns what should be said: what it did, the board after it, and any pass.
+fn told(edit game: Game, from: Patch) -> List<Text> {
+  if game.refusal(from) is not none { panic("the move isn't legal") }
+  turn = game.play(from)
+  var lines: List<Text> = [""]
+  lines.append(story.turn_lines(turn))
+  lines.push("")
+  lines.append(board.draw(game))
+  if game.is_over() {
+    lines.extend(["", story.aftermath(turn, game) else panic("there's no verdict")])
+  } else if from < 4 and game.griddle.stacks[4..].all(stack => stack.is_empty()) {
+    lines.extend(["", "The computer has nothing to lift, so you go again."])
+  } else if from >= 4 and game.griddle.stacks[..4].all(stack => stack.is_empty()) {
+    lines.extend(["", "You have nothing to lift, so the computer goes again."])
+  }
+
+  lines
+}
+
+fn easy_replies_told(edit game: Game) -> List<Text> {
+  var lines = List<Text>()
+  while not game.is_over() and game.mover == :computer {
+    from = computer.choose(game, 1)
+    lines.append(told(edit game, from))
+  }
+
+  lines
+}
+
+test "every answer in a game tells what happened, and shows the board as it then was" (
+  seed: Int,
+  first: ring.Player,
+) {
+  var game = Game.new(deal(seed), first), rng = random.stream(seed, 1)
+  var (session, opening) = start(game, :easy)
+  dealt = board.draw(game)
+  expect opening == dealt + easy_replies_told(edit game)
+  while session.is_open() {
+    expect session.respond(:board) == board.draw(game)
+
+    from: Patch = rng.below(8)
+    previewed = session.respond(:preview(from))
+    answer = session.respond(:lift(from))
+    if from >= 4 {
+      expect answer == ["Patch {from + 1} is the computer's. Yours are 1 to 4."]
+      expect previewed == answer
+    } else if game.griddle.stacks[from].is_empty() {
+      expect answer == ["Patch {from + 1} is empty."] and previewed == answer
+    } else {
+      move = told(edit game, from)
+      reminder = "Nothing has moved yet. Type {from + 1} to play it, or board to look again."
+      expect previewed.join("\n") == "Here's what would happen:\n{move.join("\n")}\n\n{reminder}"
+      expect answer == move + easy_replies_told(edit game)
+    }
+  }
+}
+
 test "the prompt leaves out a patch that's empty" {
   var (session, _) = start(Game.new(deal(7), :human), :medium)
   _ = session.respond(:lift(2))

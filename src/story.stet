@@ -93,4 +93,13 @@ test "a busy turn says who loses each burnt piece, and where the harvest ran" {
     ]
 }
 
+test "your harvest is yours, and a burnt piece costs its patch's owner on your turn too" {
+  expect turn_lines(Turn { player: :human, from: 1, last: 2, burnt: [0, 7], served: [2] }) == [
+    "You flip stack 2, ending on patch 3.",
+    "A piece burns on patch 1, which costs you a point.",
+    "A piece burns on patch 8, which costs the computer a point.",
+    "You serve 1 piece from patch 3!",
+  ]
+}
+
 expect patch_list([2, 2]) == "patch 3" and patch_list([2, 1]) == "patches 3 and 2"
