@@ -90,6 +90,23 @@ test "a random deal can be played again by its number" with scenarios {
   })
 }
 
+test "without --deal, the deal varies" with scenarios {
+  with_tool(() => {
+    var titles = Set<Text>()
+    for _ in 0..5 { titles.add(run_command("").stdout.lines()[0]) }
+    expect titles.size > 1
+  })
+}
+
+test "the title names the deal and the level" with scenarios {
+  with_tool(() => {
+    for level in ["easy", "medium", "hard"] {
+      expect run_command("--deal -5 --level {level}").stdout
+        .starts_with("Hash Browns on the Move (deal -5, {level})\n")
+    }
+  })
+}
+
 test "a wrong option is refused" with scenarios {
   with_tool(() => {
     for arguments in ["--level chef", "--deal x", "extra"] {
@@ -113,5 +130,6 @@ test "the rules and the board are shown at the start, and again on request" with
   with_tool(() => {
     output = run_command("--deal 7", input: "help\nboard\n").stdout
     expect output.count(story.rules) == 2 and output.count("Still cooking: 32") == 2
+    expect output.contains("reaches 10 is burnt") and output.contains("both faces are at 2 or more")
   })
 }
