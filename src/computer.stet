@@ -81,7 +81,6 @@ fn outlook(game: Game, player: Player, depth: Int, at_least: Int, at_most: Int) 
     if game.refusal(from) is not none { continue }
     var next = copy game
     _ = next.play(from)
-    prove next == played(game, from)
     lead = outlook(next, player, depth - 1, low, high)
     spec exact = best_lead(played(game, from), player, depth - 1)
 

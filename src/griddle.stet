@@ -141,6 +141,7 @@ pub fn Griddle.cook(edit self) {
       copies(@stacks, @stacks[patch][height]) > 0 and not touches(@stacks, @stacks[patch][height])
     }
   } by {
+    // A piece that's higher up can't also be at the bottom of a stack, so it hasn't cooked.
     only_bottom_touches(self, patch, height)
   }
 }

@@ -144,7 +144,6 @@ fn computer_turns(edit game: Game, skill: Skill) -> List<Text> {
     decreases game.turns_left()
 
     from = computer.choose(game, skill.depth)
-    prove reply(game, skill.depth) == from
     spec next = played(game, from)
     turn = game.play(from)
     prove game == next

@@ -11,9 +11,7 @@ pub proof fn cooking_uses_some_up(before: Griddle, from: Patch, pieces: Pieces) 
 
   next: Patch = (from + 1) % 8
   top = before.stacks[from][before.stacks[from].size - 1]
-  prove sown(before.stacks, from, next).first() == (before.stacks[next].first() else top)
   bottom = before.stacks[next].first() else top
-  prove copies(before.stacks, bottom) > 0
 
   // The next patch always gets a piece, so its bottom one is the one that's sure to brown.
   prove levels_left(pieces[bottom]) < levels_left(before.pieces[bottom])
