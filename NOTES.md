@@ -3,11 +3,21 @@
 ## Open questions
 SPEC.md is a short brief, so these were decided here.
 
+- **Should a sure win count for more than a larger lead?** It doesn't: the computer and the hint
+  compare only the lead, whether or not the game has ended by then. So in about one game in 10,000
+  they pass up a win that they can see. With `--deal 288`, after `1 4 1 2 3 1 4 2`, there's a sure
+  win within 12 turns, but the hint is 3, and following the hints draws. Putting wins first would
+  cure that, but the computer would then take a narrow win over a long harvest.
+- **Should the board warn of every burn?** `!` only marks a piece that will burn where it lies. One
+  that's sown onto an empty patch cooks at once, and can burn with no mark, as one burnt piece in
+  ten does. Lifting a marked piece doesn't always save it, either. That depends on the move, so
+  only `try` shows it.
 - **How is a player left with the burnt ones?** Each player owns half of the ring and lifts only
   from it. A piece that burns on your half costs you a point, whoever put it there.
 - **What counts as ending on a finished piece?** Any finished piece in the stack where the last
   piece fell, at any height, including that last piece. "Just behind" is the unbroken run of
-  patches before it that each hold a finished piece.
+  patches before it that each hold a finished piece. In about one harvest in eight, neither the last
+  piece nor the one that it fell on is finished, so a stricter reading would change most games.
 - **Do the pieces start raw?** Only the bottom ones. The others start with one face browned. In
   trial games with all pieces raw, nine harvests in ten were of a single piece.
 
@@ -30,4 +40,6 @@ SPEC.md is a short brief, so these were decided here.
 - The computer plays for the largest lead. Among equal moves it takes the longest harvest, and then
   the lowest patch. A hint is the hard computer's choice, at any level.
 - Commands ignore case and extra spaces. `q` is `quit`, `?` is `help`, and the end of input quits.
+- `+1` and `01` mean `1`. A line can be of any length, and is held in memory whole.
 - It exits with 0 however the game goes, and with 2 for a wrong option or input that can't be read.
+  If its output can't be written it exits with 101, or with 141 for a closed pipe.

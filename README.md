@@ -76,10 +76,13 @@ Of every whole turn (the claims on `Game.play`, in the terms of src/rules.stet):
 Of the computer and your commands:
 
 - For any depth that it's given, the search picks the move that trying every line would: the largest
-  lead, then the longest harvest, then the lowest patch (src/best_play.stet).
+  lead at that depth, then the longest harvest, then the lowest patch (src/best_play.stet). That
+  isn't always the move that wins (see NOTES.md).
 - A line is read as a move just if it's a patch's number, by itself. No command changes the game,
   except lifting one of your stacks, which always does. After each, it's your turn or the game is
   over.
+- The stack that you name is the one that's played. The computer then plays the search's choice for
+  its level, for as long as it has the move, and nothing else is played.
 - No command makes the program loop forever. How long the computer thinks isn't proved.
 
 ## What's only tested
@@ -87,13 +90,14 @@ Of the computer and your commands:
 The proofs stop at the game's state, and say nothing about the text that describes it.
 
 - That the levels look 1, 4 and 12 turns ahead, and that a hint is the hard computer's choice.
-- That the stack you name is the one that's played, and that the computer then plays its choice.
-- The deal, who moves first, the options, the exit codes, and reading the commands that aren't moves.
+- The deal, who moves first, the options, the exit codes 0 and 2, and reading the commands that
+  aren't moves.
 - Everything that's printed, including the prompt, previews, the verdict, and the order in which a
   harvest's patches are named.
 
 Random whole games are also compared with a separate model of the rules, and the search with plain
-minimax.
+minimax. In other random games, every board is read back, and every answer to a move or a preview is
+checked line for line.
 
 ## What's checked at run time
 
