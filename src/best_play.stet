@@ -42,6 +42,23 @@ pub spec fn best_below(game: Game, player: Player, depth: Int, end: Int) -> Int 
   if game.mover == player { max(earlier, lead) } else { min(earlier, lead) }
 }
 
+// The player can end the game ahead within this many turns, whatever the other one does.
+pub spec fn has_sure_win(game: Game, player: Player, turns: Int) -> Bool {
+  decreases turns
+
+  if game.is_over() { return game.lead(player) > 0 }
+  if turns <= 0 { return false }
+  if game.mover == player {
+    any from: Patch {
+      game.refusal(from) is none and has_sure_win(played(game, from), player, turns - 1)
+    }
+  } else {
+    every from: Patch {
+      if game.refusal(from) is none { has_sure_win(played(game, from), player, turns - 1) }
+    }
+  }
+}
+
 // The game after a move, for claims, which can't call `play` themselves.
 pub fn played(game: Game, from: Patch) -> Game {
   claim never panics

@@ -1,6 +1,8 @@
 // Chooses a move by looking ahead. What it values is the lead in points, so it both hunts for
 // harvests and steers pieces to burn on the other half.
-import ./best_play { best_below, best_lead, harvest_size, is_better, no_move_beats, played }
+import ./best_play {
+  best_below, best_lead, harvest_size, has_sure_win, is_better, no_move_beats, played,
+}
 import ./game { Game }
 import ./ring { Patch, Player, patch_count }
 
@@ -19,6 +21,16 @@ pub fn choose(game: Game, depth: Int) -> Patch {
   claim game.refusal(result) is none
   claim every other: Patch {
     if other != result and game.refusal(other) is none { is_better(game, depth, result, other) }
+  }
+
+  // It never passes up a sure win.
+  claim if has_sure_win(game, game.mover, depth) {
+    has_sure_win(played(game, result), game.mover, depth - 1)
+  }
+
+  // It chooses a sure loss only if every move is one.
+  claim if has_sure_win(played(game, result), game.mover.opponent(), depth - 1) {
+    has_sure_win(game, game.mover.opponent(), depth)
   }
 
   var best: Candidate? = none
