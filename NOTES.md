@@ -3,11 +3,6 @@
 ## Open questions
 SPEC.md is a short brief, so these were decided here.
 
-- **Should a sure win count for more than a larger lead?** It doesn't: the computer and the hint
-  compare only the lead, whether or not the game has ended by then. So in about one game in 10,000
-  they pass up a win that they can see. With `--deal 288`, after `1 4 1 2 3 1 4 2`, there's a sure
-  win within 12 turns, but the hint is 3, and following the hints draws. Putting wins first would
-  cure that, but the computer would then take a narrow win over a long harvest.
 - **Should the board warn of every burn?** `!` only marks a piece that will burn where it lies. One
   that's sown onto an empty patch cooks at once, and can burn with no mark, as one burnt piece in
   ten does. Lifting a marked piece doesn't always save it, either. That depends on the move, so
@@ -28,6 +23,8 @@ SPEC.md is a short brief, so these were decided here.
 4. Only a piece that's browned on both sides, and isn't burnt, is ever served.
 5. Nobody lifts a stack that isn't theirs, and a line that isn't a move never changes the game.
 6. Whoever's turn it is has a move, and every game ends.
+7. The computer and the hint never pass up a sure win within the turns that they look at.
+8. They never choose a move that surely loses within those turns, if another move doesn't.
 
 ## Other rules
 - A deal gives each half of the ring heats of 1, 1, 2 and 3 in some order, and four stacks of four.
@@ -37,8 +34,11 @@ SPEC.md is a short brief, so these were decided here.
 - Cooking comes before serving, so a piece can finish and be served in one turn, or burn just
   before it would have been. A piece uncovered by scraping or serving first cooks on the next turn.
 - Pieces are served from either half of the ring. A pass takes no time, so nothing cooks in it.
-- The computer plays for the largest lead. Among equal moves it takes the longest harvest, and then
-  the lowest patch. A hint is the hard computer's choice, at any level.
+- The computer assumes the best play from both sides. Where a line of play stops, a win ranks first,
+  then a draw or a game that's still going, and then a loss. Within each, a larger lead or a smaller
+  deficit is better, and a draw is a lead of 0. A game that ends on the last turn looked at has ended.
+- Among equal moves it takes the longest harvest, and then the lowest patch. A hint is the hard
+  computer's choice, at any level.
 - Commands ignore case and extra spaces. `q` is `quit`, `?` is `help`, and the end of input quits.
 - `+1` and `01` mean `1`. A line can be of any length, and is held in memory whole.
 - It exits with 0 however the game goes, and with 2 for a wrong option or input that can't be read.

@@ -75,9 +75,11 @@ Of every whole turn (the claims on `Game.play`, in the terms of src/rules.stet):
 
 Of the computer and your commands:
 
-- For any depth that it's given, the search picks the move that trying every line would: the largest
-  lead at that depth, then the longest harvest, then the lowest patch (src/best_play.stet). That
-  isn't always the move that wins (see NOTES.md).
+- For any depth that it's given, the search picks the move that trying every line would
+  (src/best_play.stet). A win ranks first, then a draw or a game that's still going, and then a loss.
+  Within each, it takes the largest lead, then the longest harvest, then the lowest patch.
+- It never passes up a sure win within that depth, and chooses a move that surely loses within it
+  only if every move does.
 - A line is read as a move just if it's a patch's number, by itself. No command changes the game,
   except lifting one of your stacks, which always does. After each, it's your turn or the game is
   over.
@@ -102,5 +104,6 @@ checked line for line.
 ## What's checked at run time
 
 - That a game starts with 32 pieces and none of them burnt.
+- That a burnt piece isn't cooked again, when the board works out its marks.
 - That the computer isn't asked to move, and no command is carried out, once the game is over.
 - Arithmetic and indexes outside a turn and the search, such as in drawing the board.

@@ -1,12 +1,28 @@
 // What the best move is, by plain minimax, for the claims on the computer's search.
 import ./game { Game }
+import ./griddle { piece_count }
 import ./ring { Patch, Player, patch_count }
 
-// A larger lead is better, then a longer harvest, and then a lower patch.
+spec fn has_won(game: Game, player: Player) -> Bool { game.is_over() and game.lead(player) > 0 }
+
+// A win ranks first, and a loss last. A draw is between them, with the games that are still going.
+// Within each of the three, a larger lead ranks higher.
+pub proof fn ranks_by_result_then_lead(game: Game, other: Game, player: Player) {
+  claim (game.rank(player) > other.rank(player))
+    == if has_won(game, player) != has_won(other, player) {
+      has_won(game, player)
+    } else if has_won(game, player.opponent()) != has_won(other, player.opponent()) {
+      has_won(other, player.opponent())
+    } else {
+      game.lead(player) > other.lead(player)
+    }
+}
+
+// A higher rank is better, then a longer harvest, and then a lower patch.
 pub spec fn is_better(game: Game, depth: Int, move: Patch, other: Patch) -> Bool {
-  lead = best_lead(played(game, move), game.mover, depth - 1)
-  other_lead = best_lead(played(game, other), game.mover, depth - 1)
-  if lead != other_lead { return lead > other_lead }
+  rank = best_rank(played(game, move), game.mover, depth - 1)
+  other_rank = best_rank(played(game, other), game.mover, depth - 1)
+  if rank != other_rank { return rank > other_rank }
   if harvest_size(game, move) != harvest_size(game, other) {
     return harvest_size(game, move) > harvest_size(game, other)
   }
@@ -18,12 +34,12 @@ pub spec fn harvest_size(game: Game, from: Patch) -> Int {
   played(game, from).tally(game.mover).served - game.tally(game.mover).served
 }
 
-// The player's lead after `depth` more turns of best play, found by trying every line.
-pub spec fn best_lead(game: Game, player: Player, depth: Int) -> Int {
+// The player's rank after `depth` more turns of best play, found by trying every line.
+pub spec fn best_rank(game: Game, player: Player, depth: Int) -> Int {
   claim Int.min_value() <= result <= Int.max_value()
   decreases (depth, patch_count + 1)
 
-  if depth <= 0 or game.is_over() { return game.lead(player) }
+  if depth <= 0 or game.is_over() { return game.rank(player) }
   best_below(game, player, depth, patch_count)
 }
 
@@ -38,16 +54,15 @@ pub spec fn best_below(game: Game, player: Player, depth: Int, end: Int) -> Int 
 
   earlier = best_below(game, player, depth, end - 1)
   if game.refusal(end - 1) is not none { return earlier }
-  lead = best_lead(played(game, end - 1), player, depth - 1)
-  if game.mover == player { max(earlier, lead) } else { min(earlier, lead) }
+  rank = best_rank(played(game, end - 1), player, depth - 1)
+  if game.mover == player { max(earlier, rank) } else { min(earlier, rank) }
 }
 
 // The player can end the game ahead within this many turns, whatever the other one does.
 pub spec fn has_sure_win(game: Game, player: Player, turns: Int) -> Bool {
   decreases turns
 
-  if game.is_over() { return game.lead(player) > 0 }
-  if turns <= 0 { return false }
+  if turns <= 0 or game.is_over() { return has_won(game, player) }
   if game.mover == player {
     any from: Patch {
       game.refusal(from) is none and has_sure_win(played(game, from), player, turns - 1)
@@ -59,7 +74,8 @@ pub spec fn has_sure_win(game: Game, player: Player, turns: Int) -> Bool {
   }
 }
 
-// The game after a move, for claims, which can't call `play` themselves.
+// The game after a move, for claims, which can't call `play` themselves. The lemmas below need it
+// to always return, which rests on what `sow`, `harvest` and `Piece.cooked` require.
 pub fn played(game: Game, from: Patch) -> Game {
   claim never panics
   claim terminates
@@ -72,9 +88,64 @@ pub fn played(game: Game, from: Patch) -> Game {
 pub proof fn no_move_beats(game: Game, player: Player, depth: Int, from: Patch, end: Int) {
   require depth >= 1 and from < end <= patch_count and game.refusal(from) is none
 
-  spec lead = best_lead(played(game, from), player, depth - 1)
+  spec rank = best_rank(played(game, from), player, depth - 1)
   spec best = best_below(game, player, depth, end)
-  claim if game.mover == player { lead <= best } else { lead >= best }
+  claim if game.mover == player { rank <= best } else { rank >= best }
 
   if from < end - 1 { no_move_beats(game, player, depth, from, end - 1) }
+}
+
+proof fn some_move_is_best(game: Game, player: Player, depth: Int, end: Int) {
+  require depth >= 1 and 0 <= end <= patch_count
+
+  spec best = best_below(game, player, depth, end)
+  claim best == best_below(game, player, depth, 0) or any from in 0..end {
+    game.refusal(from) is none and best == best_rank(played(game, from), player, depth - 1)
+  }
+
+  if end > 0 { some_move_is_best(game, player, depth, end - 1) }
+}
+
+// A rank is beyond any lead just when one side can force a win.
+proof fn rank_shows_sure_wins(game: Game, player: Player, depth: Int) {
+  spec rank = best_rank(game, player, depth)
+  claim has_sure_win(game, player, depth) == (rank > piece_count)
+  claim has_sure_win(game, player.opponent(), depth) == (rank < -piece_count)
+
+  decreases depth
+
+  if depth >= 1 and not game.is_over() {
+    some_move_is_best(game, player, depth, patch_count)
+    prove every from: Patch {
+      if game.refusal(from) is none {
+        next = played(game, from)
+        next_rank = best_rank(next, player, depth - 1)
+        has_sure_win(next, player, depth - 1) == (next_rank > piece_count)
+          and has_sure_win(next, player.opponent(), depth - 1) == (next_rank < -piece_count)
+          and if game.mover == player { next_rank <= rank } else { next_rank >= rank }
+      }
+    } by {
+      rank_shows_sure_wins(played(game, from), player, depth - 1)
+      no_move_beats(game, player, depth, from, patch_count)
+    }
+  }
+}
+
+// After the best move, each side can force a win just if it could before.
+pub proof fn best_move_keeps_sure_wins(game: Game, depth: Int, move: Patch) {
+  require depth >= 1 and game.refusal(move) is none
+  require every other: Patch {
+    if other != move and game.refusal(other) is none { is_better(game, depth, move, other) }
+  }
+
+  spec next = played(game, move)
+  spec opponent = game.mover.opponent()
+  claim has_sure_win(next, game.mover, depth - 1) == has_sure_win(game, game.mover, depth)
+  claim has_sure_win(next, opponent, depth - 1) == has_sure_win(game, opponent, depth)
+
+  some_move_is_best(game, game.mover, depth, patch_count)
+  no_move_beats(game, game.mover, depth, move, patch_count)
+  prove best_rank(next, game.mover, depth - 1) == best_rank(game, game.mover, depth)
+  rank_shows_sure_wins(game, game.mover, depth)
+  rank_shows_sure_wins(next, game.mover, depth - 1)
 }

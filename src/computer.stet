@@ -1,7 +1,8 @@
-// Chooses a move by looking ahead. What it values is the lead in points, so it both hunts for
-// harvests and steers pieces to burn on the other half.
+// Chooses a move by looking ahead. It plays to win, and then for the lead in points, so it both
+// hunts for harvests and steers pieces to burn on the other half.
 import ./best_play {
-  best_below, best_lead, harvest_size, has_sure_win, is_better, no_move_beats, played,
+  best_below, best_move_keeps_sure_wins, best_rank, harvest_size, has_sure_win, is_better,
+  no_move_beats, played,
 }
 import ./game { Game }
 import ./ring { Patch, Player, patch_count }
@@ -38,7 +39,7 @@ pub fn choose(game: Game, depth: Int) -> Patch {
     invariant if best is some(leader) {
       leader.from < from
         and game.refusal(leader.from) is none
-        and leader.lead == best_lead(played(game, leader.from), game.mover, depth - 1)
+        and leader.rank == best_rank(played(game, leader.from), game.mover, depth - 1)
         and leader.harvest == harvest_size(game, leader.from)
     }
 
@@ -53,34 +54,36 @@ pub fn choose(game: Game, depth: Int) -> Patch {
     var next = copy game
     turn = next.play(from)
     prove next == played(game, from)
-    lead = outlook(next, game.mover, depth - 1, Int.min_value(), Int.max_value())
-    prove lead == best_lead(played(game, from), game.mover, depth - 1)
+    rank = outlook(next, game.mover, depth - 1, Int.min_value(), Int.max_value())
+    prove rank == best_rank(played(game, from), game.mover, depth - 1)
     prove turn.served.size == harvest_size(game, from)
-    candidate = Candidate { from, lead, harvest: turn.served.size }
+    candidate = Candidate { from, rank, harvest: turn.served.size }
     if best is some(leader) and not candidate.beats(leader) { continue }
     best = candidate
   }
 
-  (best else panic("the mover always has a stack")).from
+  choice = best else panic("the mover always has a stack")
+  proof best_move_keeps_sure_wins(game, depth, choice.from)
+  choice.from
 }
 
-data Candidate { from: Patch, lead: Int, harvest: Int }
+data Candidate { from: Patch, rank: Int, harvest: Int }
 
 fn Candidate.beats(self, other: Candidate) -> Bool {
-  (@lead, @harvest) > (other.lead, other.harvest)
+  (@rank, @harvest) > (other.rank, other.harvest)
 }
 
-// The player's lead after `depth` more turns of best play by both sides, by alpha-beta search. The
+// The player's rank after `depth` more turns of best play by both sides, by alpha-beta search. The
 // answer is exact if it lies between `at_least` and `at_most`, and otherwise only says which side
 // of them it's on. A pass gives one side two turns running, so the sides can't just alternate.
 fn outlook(game: Game, player: Player, depth: Int, at_least: Int, at_most: Int) -> Int {
   proved require depth >= 0 and at_least < at_most
 
   claim min(max(result, at_least), at_most)
-    == min(max(best_lead(game, player, depth), at_least), at_most)
+    == min(max(best_rank(game, player, depth), at_least), at_most)
   decreases game.turns_left()
 
-  if depth == 0 or game.is_over() { return game.lead(player) }
+  if depth == 0 or game.is_over() { return game.rank(player) }
 
   var low = at_least, high = at_most
   for from in 0..patch_count {
@@ -93,20 +96,20 @@ fn outlook(game: Game, player: Player, depth: Int, at_least: Int, at_most: Int) 
     if game.refusal(from) is not none { continue }
     var next = copy game
     _ = next.play(from)
-    lead = outlook(next, player, depth - 1, low, high)
-    spec exact = best_lead(played(game, from), player, depth - 1)
+    rank = outlook(next, player, depth - 1, low, high)
+    spec exact = best_rank(played(game, from), player, depth - 1)
 
     // The answer is only wrong where it's outside the window, and so can't affect the choice.
-    prove min(max(lead, low), high) == min(max(exact, low), high)
+    prove min(max(rank, low), high) == min(max(exact, low), high)
     prove if game.mover == player {
-      exact <= best_lead(game, player, depth)
+      exact <= best_rank(game, player, depth)
     } else {
-      exact >= best_lead(game, player, depth)
+      exact >= best_rank(game, player, depth)
     } by {
       no_move_beats(game, player, depth, from, patch_count)
     }
 
-    if game.mover == player { low = max(low, lead) } else { high = min(high, lead) }
+    if game.mover == player { low = max(low, rank) } else { high = min(high, rank) }
     if low >= high { break }
   }
 

@@ -1,3 +1,4 @@
+import random
 import ./deal { deal }
 import ./griddle { Griddle, piece_count }
 import ./piece { Piece }
@@ -18,14 +19,20 @@ fn after(game: Game, from: Patch) -> Game {
   next
 }
 
-// Looks at every line of play, with no pruning.
-fn minimax(game: Game, player: Player, depth: Int) -> Int {
-  if depth == 0 or game.is_over() { return game.lead(player) }
-  leads = legal_moves(game).map(from => minimax(after(game, from), player, depth - 1))
-  (if game.mover == player { leads.max() } else { leads.min() }) else panic("there's no move")
+// Whether the player has won (1), lost (-1) or neither (0), and then their lead.
+fn standing(game: Game, player: Player) -> (Int, Int) {
+  lead = game.lead(player)
+  (if game.is_over() { lead.sign() } else { 0 }, lead)
 }
 
-// The move that the rules call for: the largest lead, then the most served, then the lowest patch.
+// Looks at every line of play, with no pruning.
+fn minimax(game: Game, player: Player, depth: Int) -> (Int, Int) {
+  if depth == 0 or game.is_over() { return standing(game, player) }
+  ends = legal_moves(game).map(from => minimax(after(game, from), player, depth - 1))
+  (if game.mover == player { ends.max() } else { ends.min() }) else panic("there's no move")
+}
+
+// The move that the rules call for: the best standing, then the most served, then the lowest patch.
 fn plain_choice(game: Game, depth: Int) -> Patch? {
   legal_moves(game).max_by(from => {
     next = after(game, from)
@@ -49,6 +56,21 @@ test "of the moves that look best, it takes the longest harvest and then the low
   if game.is_over() { return }
 
   expect choose(game, depth) == plain_choice(game, depth)
+}
+
+// With few pieces left, some lines end the game within sight, or on the last turn, and some don't.
+test "it chooses as plain minimax does, all through the endings of random games" {
+  for seed in 0..200 {
+    var game = Game.new(deal(seed), :human), rng = random.stream(seed, 1)
+    while not game.is_over() {
+      if game.griddle.cooking_count() <= 8 {
+        for depth in 1..=4 { expect choose(game, depth) == plain_choice(game, depth) }
+      }
+
+      moves = legal_moves(game)
+      game = after(game, moves[rng.below(moves.size)])
+    }
+  }
 }
 
 // Plain minimax is too slow for an opening at these depths, so the games are half played first.

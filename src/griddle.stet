@@ -48,6 +48,8 @@ pub fn Griddle.cooking_count(self) -> Int { @stacks.sum(stack => stack.size) }
 // Lifts a stack, turns it over and drops a piece on each following patch, so that what was the top
 // piece falls first. Returns the patch where the last one fell.
 pub fn Griddle.sow(edit self, from: Patch) -> Patch {
+  proved require @cooking_count() <= piece_count
+
   claim @cooking_count() == (old self).cooking_count()
   claim @heats == old @heats
   claim same_browning(@pieces, old @pieces)
@@ -244,6 +246,8 @@ fn Griddle.scrape(edit self, patch: Patch) -> Bool {
 // Serves the finished pieces on the patch where a sowing ended, and then on each patch behind it,
 // up to the first that has none. Returns the patch that each one came from.
 pub fn Griddle.harvest(edit self, last: Patch) -> List<Patch> {
+  proved require @cooking_count() <= piece_count
+
   claim @heats == old @heats and @pieces == old @pieces
   claim @cooking_count() + result.size == (old self).cooking_count()
   claim every id: PieceId { copies(@stacks, id) <= copies(old @stacks, id) }

@@ -43,6 +43,8 @@ pub fn Piece.flipped(self) -> Piece {
 
 // The piece after a turn on the griddle.
 pub fn Piece.cooked(self, heat: Heat) -> Piece {
+  require not @is_burnt()
+
   claim result.down() == @down() + heat and result.up() == @up()
   claim result.is_flipped == @is_flipped
 
