@@ -173,3 +173,15 @@ test "the rules and the board are shown at the start, and again on request" with
     expect output.contains("reaches 10 is burnt") and output.contains("both faces are at 2 or more")
   })
 }
+
+test "the rules say which burns the board can't show, at the start and in help" with scenarios {
+  paragraph = """
+    2/0 is a piece with 2 on its upper face and 0 on its lower one. * marks a
+    finished piece, and ! one that will burn this turn if it's left where it is.
+    A piece that drops onto an empty patch cooks at once, and can burn with no
+    mark. Use try to see every burn that your move would cause.
+    """
+  with_tool(() => {
+    expect run_command("--deal 476", input: "help\n").stdout.count("\n\n{paragraph}\n\n") == 2
+  })
+}
