@@ -63,9 +63,7 @@ fn expected_stack(griddle: Griddle, patch: Patch) -> List<Text> {
   cells
 }
 
-test "all through a game, every piece is shown, and one marked ! burns unless it's lifted" (
-  seed: Int,
-) {
+test "all through a game, every piece is shown, and pieces burn just as the help says" (seed: Int) {
   var game = Game.new(deal(seed), :human), rng = random.stream(seed, 1)
   while not game.is_over() {
     from: Patch = rng.below(8)
@@ -75,11 +73,17 @@ test "all through a game, every piece is shown, and one marked ! burns unless it
       expect read_stack(lines, patch) == expected_stack(game.griddle, patch)
     }
 
+    // The faces that will land downward, in the order that they fall.
+    falling = game.griddle.stacks[from].reversed().map(id => game.griddle.pieces[id].up())
     turn = game.play(from)
     for patch in 0..8 {
-      if patch != from and read_stack(lines, patch).first() is some(bottom) {
-        expect bottom.ends_with("!") == turn.burnt.has(patch)
+      will_burn = if patch != from and read_stack(lines, patch).first() is some(bottom) {
+        bottom.ends_with("!")
+      } else {
+        falling.get((patch - from + 7) % 8) is some(face) and face + game.griddle.heats[patch] >= 10
       }
+
+      expect turn.burnt.count(burnt => burnt == patch) == Int(will_burn)
     }
   }
 }
