@@ -3,10 +3,6 @@
 ## Open questions
 SPEC.md is a short brief, so these were decided here.
 
-- **Should the board warn of every burn?** `!` only marks a piece that will burn where it lies. One
-  that's sown onto an empty patch cooks at once, and can burn with no mark, as one burnt piece in
-  ten does. Lifting a marked piece doesn't always save it, either. That depends on the move, so
-  only `try` shows it.
 - **How is a player left with the burnt ones?** Each player owns half of the ring and lifts only
   from it. A piece that burns on your half costs you a point, whoever put it there.
 - **What counts as ending on a finished piece?** Any finished piece in the stack where the last
@@ -33,6 +29,7 @@ SPEC.md is a short brief, so these were decided here.
 - A stack of eight or more laps the ring, and drops a piece on the patch that it left.
 - Cooking comes before serving, so a piece can finish and be served in one turn, or burn just
   before it would have been. A piece uncovered by scraping or serving first cooks on the next turn.
+- Lifting a piece that's marked `!` doesn't always save it, since it may drop onto an empty patch.
 - Pieces are served from either half of the ring. A pass takes no time, so nothing cooks in it.
 - The computer assumes the best play from both sides. Where a line of play stops, a win ranks first,
   then a draw or a game that's still going, and then a loss. Within each, a larger lead or a smaller

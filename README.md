@@ -35,8 +35,11 @@ The easy, medium and hard computers look 1, 4 and 12 turns ahead.
       Still cooking: 32
 
 `2/0` is a piece with 2 levels of browning on its upper face and 0 on its lower one. `*` marks a
-finished piece, and `!` one that will burn this turn unless it's lifted. Patches 1 to 4 are yours.
-On a turn:
+finished piece, and `!` one that will burn this turn if it's left where it is. A piece that drops
+onto an empty patch cooks at once, and can burn with no mark. Use `try` to see every burn that your
+move would cause.
+
+Patches 1 to 4 are yours. On a turn:
 
 1. **Flip.** Lift one of your stacks and turn it over. Its pieces drop, old top first, one onto
    each following patch.

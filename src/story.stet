@@ -18,7 +18,9 @@ pub const rules: Text = """
   score wins.
 
   2/0 is a piece with 2 on its upper face and 0 on its lower one. * marks a
-  finished piece, and ! one that will burn this turn unless it's lifted.
+  finished piece, and ! one that will burn this turn if it's left where it is.
+  A piece that drops onto an empty patch cooks at once, and can burn with no
+  mark. Use try to see every burn that your move would cause.
 
   Type 1 to 4 to flip that stack, try 1 to see what that would do, hint for
   advice, board to see the griddle, help for this, or quit.
