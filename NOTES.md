@@ -1,16 +1,7 @@
 # Notes
 
 ## Open questions
-SPEC.md is a short brief, so these were decided here.
-
-- **How is a player left with the burnt ones?** Each player owns half of the ring and lifts only
-  from it. A piece that burns on your half costs you a point, whoever put it there.
-- **What counts as ending on a finished piece?** Any finished piece in the stack where the last
-  piece fell, at any height, including that last piece. "Just behind" is the unbroken run of
-  patches before it that each hold a finished piece. In about one harvest in eight, neither the last
-  piece nor the one that it fell on is finished, so a stricter reading would change most games.
-- **Do the pieces start raw?** Only the bottom ones. The others start with one face browned. In
-  trial games with all pieces raw, nine harvests in ten were of a single piece.
+None.
 
 ## Rules that must always hold
 1. Pieces served, burnt and still cooking always add up to the starting number.
@@ -23,8 +14,12 @@ SPEC.md is a short brief, so these were decided here.
 8. They never choose a move that surely loses within those turns, if another move doesn't.
 
 ## Other rules
+- Each player owns half of the ring and lifts only from it. A piece that burns on your half costs
+  you a point, whoever put it there.
+- Ending on any stack that holds a finished piece serves it, at any height, including the last piece
+  to fall. "Just behind" is the unbroken run of patches before it that each hold a finished piece.
 - A deal gives each half of the ring heats of 1, 1, 2 and 3 in some order, and four stacks of four.
-  Both halves are the same. A bottom piece is raw, and each other piece has one face at 2.
+  Both halves are the same. Only the bottom pieces start raw, and each other has one face at 2.
 - The same deal, options and moves always give the same game.
 - A stack of eight or more laps the ring, and drops a piece on the patch that it left.
 - Cooking comes before serving, so a piece can finish and be served in one turn, or burn just
