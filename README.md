@@ -88,21 +88,22 @@ Of the computer and your commands:
   over.
 - The stack that you name is the one that's played. The computer then plays the search's choice for
   its level, for as long as it has the move, and nothing else is played.
+- A hint names the search's choice for 12 turns ahead, at any level.
 - No command makes the program loop forever. How long the computer thinks isn't proved.
 
 ## What's only tested
 
-The proofs stop at the game's state, and say nothing about the text that describes it.
+Apart from the hint, the proofs stop at the game's state, and say nothing about the text.
 
-- That the levels look 1, 4 and 12 turns ahead, and that a hint is the hard computer's choice.
+- That the levels look 1, 4 and 12 turns ahead.
 - The deal, who moves first, the options, the exit codes 0 and 2, and reading the commands that
   aren't moves.
-- Everything that's printed, including the prompt, previews, the verdict, and the order in which a
-  harvest's patches are named.
+- Everything else that's printed, including the prompt, previews, the verdict, and the order in
+  which a harvest's patches are named.
 
 Random whole games are also compared with a separate model of the rules, and the search with plain
-minimax. In other random games, every board is read back, and every answer to a move or a preview is
-checked line for line.
+minimax. In other random games, every board is read back, every burn is checked against what the
+help says of `!`, and every answer to a move or a preview is checked line for line.
 
 ## What's checked at run time
 

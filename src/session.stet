@@ -82,6 +82,12 @@ pub fn Session.respond(edit self, command: Command) -> List<Text> {
   claim identical(@game, old @game)
     or (command is :lift(from) and from < 4 and (old @game).griddle.stacks[from].size > 0)
 
+  // A hint names the search's choice for 12 turns, at any level.
+  claim if command is :hint {
+    result is [advice]
+      and advice == "The head cook would flip stack {computer.choose(old @game, 12) + 1}."
+  }
+
   match command {
     :lift(from) => @lift(from)
     :preview(from) => preview(@game, from)
