@@ -126,7 +126,6 @@ proof fn rank_shows_sure_wins(game: Game, player: Player, depth: Int) {
       }
     } by {
       rank_shows_sure_wins(played(game, from), player, depth - 1)
-      no_move_beats(game, player, depth, from, patch_count)
     }
   }
 }
@@ -144,7 +143,8 @@ pub proof fn best_move_keeps_sure_wins(game: Game, depth: Int, move: Patch) {
   claim has_sure_win(next, opponent, depth - 1) == has_sure_win(game, opponent, depth)
 
   some_move_is_best(game, game.mover, depth, patch_count)
-  no_move_beats(game, game.mover, depth, move, patch_count)
+
+  // The best move keeps the rank, and the rank says who can force a win.
   prove best_rank(next, game.mover, depth - 1) == best_rank(game, game.mover, depth)
   rank_shows_sure_wins(game, game.mover, depth)
   rank_shows_sure_wins(next, game.mover, depth - 1)

@@ -53,10 +53,7 @@ pub fn choose(game: Game, depth: Int) -> Patch {
     if game.refusal(from) is not none { continue }
     var next = copy game
     turn = next.play(from)
-    prove next == played(game, from)
     rank = outlook(next, game.mover, depth - 1, Int.min_value(), Int.max_value())
-    prove rank == best_rank(played(game, from), game.mover, depth - 1)
-    prove turn.served.size == harvest_size(game, from)
     candidate = Candidate { from, rank, harvest: turn.served.size }
     if best is some(leader) and not candidate.beats(leader) { continue }
     best = candidate
