@@ -34,6 +34,30 @@ pub fn choose(game: Game, depth: Int) -> Patch {
     has_sure_win(game, game.mover.opponent(), depth)
   }
 
+  from = best_candidate(game, depth).from
+  proof best_move_keeps_sure_wins(game, depth, from)
+  from
+}
+
+// A move, the mover's rank where best play stops after it, and how many pieces it serves.
+pub data Candidate { from: Patch, rank: Int, harvest: Int }
+
+fn Candidate.beats(self, other: Candidate) -> Bool {
+  (@rank, @harvest) > (other.rank, other.harvest)
+}
+
+pub fn best_candidate(game: Game, depth: Int) -> Candidate {
+  require not game.is_over() and depth >= 1
+
+  claim never panics except ["deep recursion"]
+  claim game.refusal(result.from) is none
+  claim result.rank == best_rank(played(game, result.from), game.mover, depth - 1)
+  claim every other: Patch {
+    if other != result.from and game.refusal(other) is none {
+      is_better(game, depth, result.from, other)
+    }
+  }
+
   var best: Candidate? = none
   for from in 0..patch_count {
     invariant if best is some(leader) {
@@ -59,15 +83,7 @@ pub fn choose(game: Game, depth: Int) -> Patch {
     best = candidate
   }
 
-  choice = best else panic("the mover always has a stack")
-  proof best_move_keeps_sure_wins(game, depth, choice.from)
-  choice.from
-}
-
-data Candidate { from: Patch, rank: Int, harvest: Int }
-
-fn Candidate.beats(self, other: Candidate) -> Bool {
-  (@rank, @harvest) > (other.rank, other.harvest)
+  best else panic("the mover always has a stack")
 }
 
 // The player's rank after `depth` more turns of best play by both sides, by alpha-beta search. The

@@ -1,8 +1,9 @@
 // The conversation with the player: a line comes in, and lines go out.
-import ./best_play { played }
+import ./best_play { best_rank, played }
 import ./board
 import ./computer { Skill }
 import ./game { Game, Turn }
+import ./outlook { Outlook }
 import ./ring { Patch, patch_count }
 import ./story
 
@@ -82,10 +83,12 @@ pub fn Session.respond(edit self, command: Command) -> List<Text> {
   claim identical(@game, old @game)
     or (command is :lift(from) and from < 4 and (old @game).griddle.stacks[from].size > 0)
 
-  // A hint names the search's choice for 12 turns, at any level.
+  // A hint names the search's choice for 12 turns, at any level, and where those turns stop.
   claim if command is :hint {
+    choice = computer.choose(old @game, 12)
+    hope = Outlook.of_rank(best_rank(played(old @game, choice), :human, 11))
     result is [advice]
-      and advice == "The head cook would flip stack {computer.choose(old @game, 12) + 1}."
+      and advice == "The head cook would flip stack {choice + 1}, for {hope.phrase()}."
   }
 
   match command {
@@ -124,7 +127,9 @@ fn preview(game: Game, from: Patch) -> List<Text> {
 }
 
 fn hint(game: Game) -> Text {
-  "The head cook would flip stack {board.number(computer.choose(game, Skill.hard.depth))}."
+  best = computer.best_candidate(game, Skill.hard.depth)
+  hope = Outlook.of_rank(best.rank)
+  "The head cook would flip stack {board.number(best.from)}, for {hope.phrase()}."
 }
 
 fn refusal_text(refusal: game.Refusal, from: Patch) -> Text {

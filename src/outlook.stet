@@ -1,0 +1,34 @@
+// Where a line of best play stops, as the player is told it.
+import ./griddle { piece_count }
+
+// `lead` is negative for a deficit or a loss.
+pub data Outlook { lead: Int, has_winner: Bool }
+
+// Reads a rank from `Game.rank`, which moves a win or a loss out by `piece_count`.
+pub fn Outlook.of_rank(rank: Int) -> Outlook {
+  has_winner = rank > piece_count or rank < -piece_count
+  Outlook { lead: if has_winner { rank - rank.sign() * piece_count } else { rank }, has_winner }
+}
+
+pub fn Outlook.phrase(self) -> Text {
+  if @lead == 0 { return "a level game" }
+  if @lead > 0 {
+    return if @has_winner { "a win by {@lead}" } else { "a lead of {@lead}" }
+  }
+
+  if @has_winner { "a loss by {-@lead}" } else { "a deficit of {-@lead}" }
+}
+
+test "the narrowest win and loss lie just beyond the widest lead and deficit" {
+  expect [-34, -33, -32, -2, 0, 2, 32, 33, 34].map(rank => Outlook.of_rank(rank).phrase()) == [
+    "a loss by 2",
+    "a loss by 1",
+    "a deficit of 32",
+    "a deficit of 2",
+    "a level game",
+    "a lead of 2",
+    "a lead of 32",
+    "a win by 1",
+    "a win by 2",
+  ]
+}
