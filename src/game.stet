@@ -40,6 +40,10 @@ spec fn none_paler(now: [Piece; piece_count], before: [Piece; piece_count]) -> B
 // What a move did. `burnt` and `served` have the patch that each piece came from.
 pub data Turn { player: Player, from: Patch, last: Patch, burnt: List<Patch>, served: List<Patch> }
 
+// One of the human's moves, with the game as it stood before it.
+pub data Move { before: Game, from: Patch }
+  where before.mover == :human and before.refusal(from) is none
+
 pub fn Game.new(take griddle: Griddle, first: Player) -> Game {
   require griddle.cooking_count() == piece_count
   require every piece in griddle.pieces { not piece.is_burnt() }

@@ -2,12 +2,21 @@
 import ./best_play { best_rank, played }
 import ./board
 import ./computer { Skill }
-import ./game { Game, Turn }
+import ./game { Game, Move, Turn }
 import ./outlook { Outlook }
 import ./ring { Patch, patch_count }
 import ./story
 
-pub type Command = lift(Patch) | preview(Patch) | hint | board | help | quit | unknown
+pub type Command =
+  | lift(Patch)
+  | preview(Patch)
+  | hint
+  | undo
+  | undo_to(Int?)  // It holds none if the word isn't a number.
+  | board
+  | help
+  | quit
+  | unknown
 
 pub fn parse(line: Str) -> Command {
   claim terminates
@@ -21,6 +30,8 @@ pub fn parse(line: Str) -> Command {
   lowered = line.lower_ascii()
   match lowered.words().list() {
     ["hint"] => :hint
+    ["undo"] => :undo
+    ["undo", "to", word] => :undo_to(word.to_int())
     ["board"] => :board
     ["help" | "?"] => :help
     ["quit" | "q"] => :quit
@@ -36,7 +47,12 @@ fn parse_patch(word: Str) -> Patch? {
 }
 
 // Between calls, it's the human's turn unless the game is over.
-pub type Session { pub readonly game: Game, skill: Skill, has_quit: Bool = false }
+pub type Session {
+  pub readonly game: Game,
+  skill: Skill,
+  standing: List<Move> = [],  // The moves that led to `game`, from the first.
+  has_quit: Bool = false,
+}
   claim @game.is_over() or @game.mover == :human
 
 // Returns the session, and the lines that lead up to the human's first move.
@@ -79,8 +95,9 @@ pub fn Session.respond(edit self, command: Command) -> List<Text> {
     @game.turns_left() < (old @game).turns_left()
   }
 
-  // Nothing else changes the game.
+  // Besides that, only `undo` changes the game.
   claim identical(@game, old @game)
+    or command is :undo | :undo_to(_)
     or (command is :lift(from) and from < 4 and (old @game).griddle.stacks[from].size > 0)
 
   // A hint names the search's choice for 12 turns, at any level, and where those turns stop.
@@ -95,6 +112,9 @@ pub fn Session.respond(edit self, command: Command) -> List<Text> {
     :lift(from) => @lift(from)
     :preview(from) => preview(@game, from)
     :hint => [hint(@game)]
+    :undo => if @standing.is_empty() { [story.no_moves] } else { @undo_to(@standing.size) }
+    :undo_to(some(number)) if 1 <= number <= @standing.size => @undo_to(number)
+    :undo_to(_) => ["You haven't made that move."]
     :board => board.draw(@game)
     :help => story.rules.lines().map(line => "{line}")
     :quit => {
@@ -107,9 +127,21 @@ pub fn Session.respond(edit self, command: Command) -> List<Text> {
 
 fn Session.lift(edit self, from: Patch) -> List<Text> {
   if @game.refusal(from) is some(refusal) { return [refusal_text(refusal, from)] }
+  @standing.push(Move { before: @game, from })
   turn = @game.play(from)
   var lines = report(turn, @game)
   lines.append(computer_turns(edit @game, @skill))
+  lines
+}
+
+// Takes back the move with this number, and all after it.
+fn Session.undo_to(edit self, number: Int) -> List<Text> {
+  proved require 1 <= number <= @standing.size
+
+  @game = @standing[number - 1].before
+  @standing.truncate(number - 1)
+  var lines: List<Text> = ["Back to your move {number}.", ""]
+  lines.append(board.draw(@game))
   lines
 }
 

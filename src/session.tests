@@ -118,3 +118,35 @@ test "the prompt leaves out a patch that's empty" {
 
 expect parse("q") == :quit and parse("?") == :help and parse(" Board ") == :board
 expect parse("Hint") == :hint
+expect parse(" Undo ") == :undo and parse("  UNDO  To  01 ") == :undo_to(1)
+expect parse(each("undo 3", "undo to", "undo to 1 2", "undo from 1")) == :unknown
+
+// A fresh run of a deal, in which the words have been typed, one to a line.
+fn session_after(seed: Int, first: ring.Player, skill: Skill, typed: Str) -> Session {
+  var (session, _) = start(Game.new(deal(seed), first), skill)
+  for word in typed.words() { _ = session.respond(parse(word)) }
+  session
+}
+
+fn Session.answer(edit self, line: Str) -> Text { @respond(parse(line)).join("\n") }
+
+test "undo takes back your move with its replies, but never the computer's opening move" {
+  first = each(ring.Player.all)
+  var session = session_after(99, first, :medium, "1 2 4 3")
+  for (line, number, kept) in [("undo", 4, "1 2 4"), ("undo to 2", 2, "1"), ("undo", 1, "")] {
+    earlier = session_after(99, first, :medium, kept).game
+    expect session.answer(line) == "Back to your move {number}.\n\n{board.draw(earlier).join("\n")}"
+    expect session.game == earlier
+  }
+
+  expect session.answer("undo") == "You haven't moved yet."
+  expect session.answer("undo to 1") == "You haven't made that move."
+}
+
+test "undo to takes only the number of a move that stands" {
+  var session = session_after(7, :human, :medium, "3 3 5 1 2 undo")  // The second 3 is refused too.
+  before = copy session
+  word = each("0", "3", "-1", "x", "1.0", "-9223372036854775808", "99999999999999999999")
+  expect session.answer("undo to {word}") == "You haven't made that move."
+  expect session == before
+}

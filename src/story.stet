@@ -26,6 +26,8 @@ pub const rules: Text = """
   advice, board to see the griddle, help for this, or quit.
   """
 
+pub const no_moves: Text = "You haven't moved yet."
+
 pub fn turn_lines(turn: Turn) -> List<Text> {
   (flips, serves) = match turn.player {
     :human => ("You flip", "You serve")
