@@ -13,6 +13,7 @@ pub type Command =
   | hint
   | undo
   | undo_to(Int?)  // It holds none if the word isn't a number.
+  | redo
   | board
   | help
   | quit
@@ -32,6 +33,7 @@ pub fn parse(line: Str) -> Command {
     ["hint"] => :hint
     ["undo"] => :undo
     ["undo", "to", word] => :undo_to(word.to_int())
+    ["redo"] => :redo
     ["board"] => :board
     ["help" | "?"] => :help
     ["quit" | "q"] => :quit
@@ -51,6 +53,7 @@ pub type Session {
   pub readonly game: Game,
   skill: Skill,
   standing: List<Move> = [],  // The moves that led to `game`, from the first.
+  waiting: List<Move> = [],   // The moves that were taken back, from the earliest.
   has_quit: Bool = false,
 }
   claim @game.is_over() or @game.mover == :human
@@ -95,9 +98,9 @@ pub fn Session.respond(edit self, command: Command) -> List<Text> {
     @game.turns_left() < (old @game).turns_left()
   }
 
-  // Besides that, only `undo` changes the game.
+  // Besides that, only `undo` and `redo` change the game.
   claim identical(@game, old @game)
-    or command is :undo | :undo_to(_)
+    or command is :undo | :undo_to(_) | :redo
     or (command is :lift(from) and from < 4 and (old @game).griddle.stacks[from].size > 0)
 
   // A hint names the search's choice for 12 turns, at any level, and where those turns stop.
@@ -115,6 +118,7 @@ pub fn Session.respond(edit self, command: Command) -> List<Text> {
     :undo => if @standing.is_empty() { [story.no_moves] } else { @undo_to(@standing.size) }
     :undo_to(some(number)) if 1 <= number <= @standing.size => @undo_to(number)
     :undo_to(_) => ["You haven't made that move."]
+    :redo => @redo()
     :board => board.draw(@game)
     :help => story.rules.lines().map(line => "{line}")
     :quit => {
@@ -127,11 +131,16 @@ pub fn Session.respond(edit self, command: Command) -> List<Text> {
 
 fn Session.lift(edit self, from: Patch) -> List<Text> {
   if @game.refusal(from) is some(refusal) { return [refusal_text(refusal, from)] }
+  @waiting.clear()
   @standing.push(Move { before: @game, from })
-  turn = @game.play(from)
-  var lines = report(turn, @game)
-  lines.append(computer_turns(edit @game, @skill))
-  lines
+  play_with_replies(edit @game, from, @skill)
+}
+
+fn Session.redo(edit self) -> List<Text> {
+  if @waiting.is_empty() { return ["There's nothing to redo."] }
+  move = @waiting.remove(0)
+  @standing.push(move)
+  play_with_replies(edit @game, move.from, @skill)
 }
 
 // Takes back the move with this number, and all after it.
@@ -139,7 +148,7 @@ fn Session.undo_to(edit self, number: Int) -> List<Text> {
   proved require 1 <= number <= @standing.size
 
   @game = @standing[number - 1].before
-  @standing.truncate(number - 1)
+  @waiting = @standing.split_off(number - 1) + @waiting
   var lines: List<Text> = ["Back to your move {number}.", ""]
   lines.append(board.draw(@game))
   lines
@@ -169,6 +178,15 @@ fn refusal_text(refusal: game.Refusal, from: Patch) -> Text {
     :not_yours => "Patch {board.number(from)} is the computer's. Yours are 1 to 4."
     :empty => "Patch {board.number(from)} is empty."
   }
+}
+
+fn play_with_replies(edit game: Game, from: Patch, skill: Skill) -> List<Text> {
+  proved require game.refusal(from) is none
+
+  turn = game.play(from)
+  var lines = report(turn, game)
+  lines.append(computer_turns(edit game, skill))
+  lines
 }
 
 // Plays for the computer until it's the human's turn or the game is over.

@@ -119,7 +119,8 @@ test "the prompt leaves out a patch that's empty" {
 expect parse("q") == :quit and parse("?") == :help and parse(" Board ") == :board
 expect parse("Hint") == :hint
 expect parse(" Undo ") == :undo and parse("  UNDO  To  01 ") == :undo_to(1)
-expect parse(each("undo 3", "undo to", "undo to 1 2", "undo from 1")) == :unknown
+expect parse("REDO ") == :redo
+expect parse(each("redo 1", "undo 3", "undo to", "undo to 1 2", "undo from 1")) == :unknown
 
 // A fresh run of a deal, in which the words have been typed, one to a line.
 fn session_after(seed: Int, first: ring.Player, skill: Skill, typed: Str) -> Session {
@@ -149,4 +150,59 @@ test "undo to takes only the number of a move that stands" {
   word = each("0", "3", "-1", "x", "1.0", "-9223372036854775808", "99999999999999999999")
   expect session.answer("undo to {word}") == "You haven't made that move."
   expect session == before
+}
+
+test "playing a move yourself forgets those waiting, even if it's the one that was next" {
+  var session = session_after(39, :human, :medium, "1 1 4 undo undo {each(1, 2)}")
+  expect session.answer("redo") == "There's nothing to redo."
+}
+
+test "nothing else forgets the moves that wait" {
+  var session = session_after(7, :human, :medium, "3 1 undo")
+  _ = session.answer(each("3", "6", "try 1", "hint", "board", "help", "x", "undo to 2"))
+  _ = session.answer("redo")
+  expect session == session_after(7, :human, :medium, "3 1")
+}
+
+// The model keeps only the stacks' numbers, and runs a new game for every answer that it needs.
+test "after any mix of moves, undo and redo, the game is a fresh run of the moves that stand" (
+  seed: Int,
+  first: ring.Player,
+  is_easy: Bool,
+) {
+  skill: Skill = if is_easy { :easy } else { :medium }
+  var session = session_after(seed, first, skill, ""), rng = random.stream(seed, 1)
+  var standing = List<Text>(), waiting = List<Text>()
+  for _ in 0..40 {
+    var fresh = session_after(seed, first, skill, standing.join(" "))
+    expect session.game == fresh.game and session.prompt() == fresh.prompt()
+    if not session.is_open() { break }
+
+    match rng.below(10) {
+      0 | 1 => {
+        is_last = rng.below(3) > 0
+        number = if is_last { standing.size } else { rng.below(standing.size + 2) }
+        answer = session.answer(if is_last { "undo" } else { "undo to {number}" })
+        is_made = 1 <= number <= standing.size
+        expect answer.starts_with("Back to your move {number}.\n") == is_made
+        while is_made and standing.size >= number {
+          waiting.insert(0, standing.remove(standing.size - 1))
+        }
+      }
+      2 | 3 if waiting.is_empty() => expect session.answer("redo") == "There's nothing to redo."
+      2 | 3 => {
+        expect session.answer("redo") == fresh.answer(waiting[0])
+        standing.push(waiting.remove(0))
+      }
+      else => {
+        stack = "{1 + rng.below(5)}"
+        answer = session.answer(stack)
+        expect answer == fresh.answer(stack)
+        if answer.starts_with("\nYou flip") {
+          standing.push(stack)
+          waiting.clear()
+        }
+      }
+    }
+  }
 }
