@@ -46,6 +46,18 @@ fn Candidate.beats(self, other: Candidate) -> Bool {
   (@rank, @harvest) > (other.rank, other.harvest)
 }
 
+pub fn candidate(game: Game, from: Patch, depth: Int) -> Candidate {
+  proved require game.refusal(from) is none and depth >= 1
+
+  claim result.from == from and result.harvest == harvest_size(game, from)
+  claim result.rank == best_rank(played(game, from), game.mover, depth - 1)
+
+  var next = copy game
+  turn = next.play(from)
+  rank = outlook(next, game.mover, depth - 1, Int.min_value(), Int.max_value())
+  Candidate { from, rank, harvest: turn.served.size }
+}
+
 pub fn best_candidate(game: Game, depth: Int) -> Candidate {
   require not game.is_over() and depth >= 1
 
@@ -75,12 +87,9 @@ pub fn best_candidate(game: Game, depth: Int) -> Candidate {
     }
 
     if game.refusal(from) is not none { continue }
-    var next = copy game
-    turn = next.play(from)
-    rank = outlook(next, game.mover, depth - 1, Int.min_value(), Int.max_value())
-    candidate = Candidate { from, rank, harvest: turn.served.size }
-    if best is some(leader) and not candidate.beats(leader) { continue }
-    best = candidate
+    rival = candidate(game, from, depth)
+    if best is some(leader) and not rival.beats(leader) { continue }
+    best = rival
   }
 
   best else panic("the mover always has a stack")

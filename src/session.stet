@@ -4,6 +4,7 @@ import ./board
 import ./computer { Skill }
 import ./game { Game, Move, Turn }
 import ./outlook { Outlook }
+import ./review
 import ./ring { Patch, patch_count }
 import ./story
 
@@ -14,6 +15,7 @@ pub type Command =
   | undo
   | undo_to(Int?)  // It holds none if the word isn't a number.
   | redo
+  | review
   | board
   | help
   | quit
@@ -34,6 +36,7 @@ pub fn parse(line: Str) -> Command {
     ["undo"] => :undo
     ["undo", "to", word] => :undo_to(word.to_int())
     ["redo"] => :redo
+    ["review"] => :review
     ["board"] => :board
     ["help" | "?"] => :help
     ["quit" | "q"] => :quit
@@ -119,6 +122,7 @@ pub fn Session.respond(edit self, command: Command) -> List<Text> {
     :undo_to(some(number)) if 1 <= number <= @standing.size => @undo_to(number)
     :undo_to(_) => ["You haven't made that move."]
     :redo => @redo()
+    :review => review.lines(@standing)
     :board => board.draw(@game)
     :help => story.rules.lines().map(line => "{line}")
     :quit => {

@@ -119,7 +119,7 @@ test "the prompt leaves out a patch that's empty" {
 expect parse("q") == :quit and parse("?") == :help and parse(" Board ") == :board
 expect parse("Hint") == :hint
 expect parse(" Undo ") == :undo and parse("  UNDO  To  01 ") == :undo_to(1)
-expect parse("REDO ") == :redo
+expect parse("REDO ") == :redo and parse(" Review") == :review
 expect parse(each("redo 1", "undo 3", "undo to", "undo to 1 2", "undo from 1")) == :unknown
 
 // A fresh run of a deal, in which the words have been typed, one to a line.
@@ -159,7 +159,7 @@ test "playing a move yourself forgets those waiting, even if it's the one that w
 
 test "nothing else forgets the moves that wait" {
   var session = session_after(7, :human, :medium, "3 1 undo")
-  _ = session.answer(each("3", "6", "try 1", "hint", "board", "help", "x", "undo to 2"))
+  _ = session.answer(each("3", "6", "try 1", "hint", "review", "board", "help", "x", "undo to 2"))
   _ = session.answer("redo")
   expect session == session_after(7, :human, :medium, "3 1")
 }
@@ -204,5 +204,44 @@ test "after any mix of moves, undo and redo, the game is a fresh run of the move
         }
       }
     }
+  }
+}
+
+test "a review has a line for each move that stands, and changes nothing" {
+  var session = session_after(99, :human, :medium, "1 1 4 1 undo")
+  before = copy session
+  expect session.answer("review") == """
+    1. You flipped 1, for a deficit of 1. Stack 2 was better, for a level game.
+    2. You flipped 1, for a deficit of 2. Stack 2 was better, for a deficit of 1.
+    3. You flipped 4, for a deficit of 2.
+    Your costliest was move 1. Type undo to 1 to try it again.
+    """
+  expect session == before
+
+  _ = session.answer("undo to 1")
+  expect session.answer("review") == "You haven't moved yet."
+}
+
+test "a review agrees with the hint before each move of a random game" {
+  seed = each(0..3)
+  var session = session_after(seed, each(ring.Player.all), Skill.all[seed], "")
+  var rng = random.stream(seed, 1), moves = List<(Text, Text)>()
+  while not session.game.is_over() {
+    from: Patch = rng.below(4)
+    if session.game.refusal(from) is not none { continue }
+    moves.push(
+      ("{from + 1}", session.answer("hint").trim_prefix("The head cook would flip stack "))
+    )
+    _ = session.respond(:lift(from))
+  }
+
+  lines = review.lines(session.standing)
+  expect lines.size == moves.size + 1
+  for at, (stack, hint) in moves {
+    (hinted, some(hope)) = hint.cut(',') else panic("the hint has no outlook")
+    start = "{at + 1}. You flipped {stack},"
+    if lines[at] == "{start}{hope}" { continue }
+    expect stack != hinted and lines[at].starts_with(start) and lines[at].count(hope) == 1
+    expect lines[at].ends_with(". Stack {hinted} was better,{hope}")
   }
 }
