@@ -48,7 +48,11 @@ test "a game ends with the verdict that its scores call for" with scenarios {
       }
 
       expect run.exit_code == 0
-      expect run.stdout.ends_with("Still cooking: 0\n\nThe griddle is empty. {verdict}\n")
+      prompt = "\nThe game is over (review, undo or quit):\n"
+      (game, some(rest)) = run.stdout.cut_text(prompt) else panic("it didn't stay open")
+      expect game.ends_with("Still cooking: 0\n\nThe griddle is empty. {verdict}\n")
+      expect rest.replace("There's nothing left to flip.\n{prompt}", "")
+        == "You leave the kitchen.\n"
       kinds_seen.add((yours - theirs).sign())
       passes += run.stdout.lines().filter(line => line.contains("nothing to lift")).join("\n")
     }

@@ -72,11 +72,12 @@ pub fn start(take opening: Game, skill: Skill) -> (Session, List<Text>) {
   (Session { game, skill }, lines)
 }
 
-pub fn Session.is_open(self) -> Bool { not @has_quit and not @game.is_over() }
+pub fn Session.is_open(self) -> Bool { not @has_quit }
 
 pub fn Session.prompt(self) -> Text {
   claim terminates
 
+  if @game.is_over() { return "The game is over (review, undo or quit):" }
   var choices = List<Text>()
   for patch in 0..patch_count {
     if @game.refusal(patch) is none { choices.push("{board.number(patch)}") }
@@ -107,7 +108,7 @@ pub fn Session.respond(edit self, command: Command) -> List<Text> {
     or (command is :lift(from) and from < 4 and (old @game).griddle.stacks[from].size > 0)
 
   // A hint names the search's choice for 12 turns, at any level, and where those turns stop.
-  claim if command is :hint {
+  claim if command is :hint and not (old @game).is_over() {
     choice = computer.choose(old @game, 12)
     hope = Outlook.of_rank(best_rank(played(old @game, choice), :human, 11))
     result is [advice]
@@ -115,6 +116,7 @@ pub fn Session.respond(edit self, command: Command) -> List<Text> {
   }
 
   match command {
+    :lift(_) | :preview(_) | :hint if @game.is_over() => ["There's nothing left to flip."]
     :lift(from) => @lift(from)
     :preview(from) => preview(@game, from)
     :hint => [hint(@game)]

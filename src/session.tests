@@ -3,7 +3,7 @@ import ./deal { deal }
 
 test "following the hints beats the easy computer" {
   var (session, _) = start(Game.new(deal(7), :human), :easy)
-  while session.is_open() {
+  while not session.game.is_over() {
     advice = session.respond(:hint)[0].trim_prefix("The head cook would flip stack ")
     expect session.respond(parse(advice.cut(',').0))[1].starts_with("You flip")
   }
@@ -38,7 +38,7 @@ test "the prompt offers just the stacks that can be lifted, and only lifting one
   (skill, depth) = if is_easy { (Skill.easy, 1) } else { (Skill.medium, 4) }
   var (session, _) = start(Game.new(deal(seed), first), skill)
   var rng = random.stream(seed, 1)
-  while session.is_open() {
+  while not session.game.is_over() {
     before = copy session.game
     stacks = [1, 2, 3, 4].filter(number => before.griddle.stacks[number - 1].size > 0)
     expect session.prompt() == "Your move ({stacks.map(number => "{number}").join(", ")}):"
@@ -50,7 +50,7 @@ test "the prompt offers just the stacks that can be lifted, and only lifting one
     expect session.game == expected_after(before, command, depth)
   }
 
-  expect session.game.is_over()
+  expect session.is_open() and session.prompt() == "The game is over (review, undo or quit):"
 }
 
 // Makes a move, and returns what should be said: what it did, the board after it, and any pass.
@@ -90,7 +90,7 @@ test "every answer in a game tells what happened, and shows the board as it then
   var (session, opening) = start(game, :easy)
   dealt = board.draw(game)
   expect opening == dealt + easy_replies_told(edit game)
-  while session.is_open() {
+  while not session.game.is_over() {
     expect session.respond(:board) == board.draw(game)
 
     from: Patch = rng.below(8)
@@ -176,7 +176,6 @@ test "after any mix of moves, undo and redo, the game is a fresh run of the move
   for _ in 0..40 {
     var fresh = session_after(seed, first, skill, standing.join(" "))
     expect session.game == fresh.game and session.prompt() == fresh.prompt()
-    if not session.is_open() { break }
 
     match rng.below(10) {
       0 | 1 => {
@@ -235,7 +234,7 @@ test "a review agrees with the hint before each move of a random game" {
     _ = session.respond(:lift(from))
   }
 
-  lines = review.lines(session.standing)
+  lines = session.respond(:review)
   expect lines.size == moves.size + 1
   for at, (stack, hint) in moves {
     (hinted, some(hope)) = hint.cut(',') else panic("the hint has no outlook")
@@ -244,4 +243,25 @@ test "a review agrees with the hint before each move of a random game" {
     expect stack != hinted and lines[at].starts_with(start) and lines[at].count(hope) == 1
     expect lines[at].ends_with(". Stack {hinted} was better,{hope}")
   }
+}
+
+test "once the game is over there's nothing to flip, until undo resumes it" {
+  all_but_last = "1 1 4 1 2 1 4 3 1 2 1 3 2 1 3"
+  var session = session_after(99, :human, :medium, "{all_but_last} 4")
+  ended = copy session
+  for line in ["1", "4", "7", "try 2", "try 8", "hint"] {
+    expect session.answer(line) == "There's nothing left to flip."
+  }
+
+  expect session.answer("9").starts_with("Type the number of one of your stacks")
+  expect session.respond(:board) == board.draw(ended.game) and session.answer("help") == story.rules
+  expect session == ended
+
+  expect session.answer("undo").starts_with("Back to your move 16.")
+  expect session.game == session_after(99, :human, :medium, all_but_last).game
+  expect session.prompt() == "Your move (4):"
+  expect session.answer("redo").ends_with("The griddle is empty. The computer wins, 2 to 0.")
+  expect session == ended
+
+  expect session.answer("quit") == "You leave the kitchen." and not session.is_open()
 }

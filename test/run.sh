@@ -6,10 +6,10 @@ expect_text() {
   grep -qF -- "$1" out || { echo "expected '$1', but the output ended with:"; tail -n 5 out; exit 1; }
 }
 
-# Whole games at every level, from both seats.
+# Whole games at every level, from both seats. It stays open afterward, so the input has to end.
 for level in easy medium hard; do
   for seat in "" --second; do
-    yes "$(printf '1\n2\n3\n4')" | "$PROGRAM" --level $level --deal 7 $seat > out
+    yes "$(printf '1\n2\n3\n4')" | head -n 2560 | "$PROGRAM" --level $level --deal 7 $seat > out
     expect_text 'The griddle is empty.'
   done
 done
