@@ -191,3 +191,19 @@ test "the rules say which burns the board can't show, at the start and in help" 
     expect run_command("--deal 476", input: "help\n").stdout.count("\n\n{paragraph}\n\n") == 2
   })
 }
+
+test "the help and an unknown line both name the commands for going over moves" with scenarios {
+  paragraph = """
+    Type 1 to 4 to flip that stack, try 1 to see what that would do, hint for
+    advice, board to see the griddle, help for this, or quit.
+    Type review to go over your moves, and undo, undo to 3 or redo to revisit them.
+    """
+  reminder = """
+    Type the number of one of your stacks, or try N, hint, board, help or quit.
+    To go over your moves, type review, undo, undo to N or redo.
+    """
+  with_tool(() => {
+    output = run_command("--deal 7", input: "help\nundo 3\n").stdout
+    expect output.count("\n\n{paragraph}\n\n") == 2 and output.count(":\n{reminder}\n\n") == 1
+  })
+}

@@ -131,7 +131,10 @@ pub fn Session.respond(edit self, command: Command) -> List<Text> {
       @has_quit = true
       ["You leave the kitchen."]
     }
-    :unknown => ["Type the number of one of your stacks, or try N, hint, board, help or quit."]
+    :unknown => [
+      "Type the number of one of your stacks, or try N, hint, board, help or quit.",
+      "To go over your moves, type review, undo, undo to N or redo.",
+    ]
   }
 }
 

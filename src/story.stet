@@ -24,6 +24,7 @@ pub const rules: Text = """
 
   Type 1 to 4 to flip that stack, try 1 to see what that would do, hint for
   advice, board to see the griddle, help for this, or quit.
+  Type review to go over your moves, and undo, undo to 3 or redo to revisit them.
   """
 
 pub const no_moves: Text = "You haven't moved yet."
