@@ -207,3 +207,242 @@ test "the help and an unknown line both name the commands for going over moves" 
     expect output.count("\n\n{paragraph}\n\n") == 2 and output.count(":\n{reminder}\n\n") == 1
   })
 }
+
+// Types the lines, which are separated by commas. Returns what's said about hints, reviews and
+// going over moves, without the rules, the boards, the prompts or the reports of turns.
+fn commentary(arguments: Str, typed: Str) -> Text {
+  run = run_command(arguments, input: typed.replace(",", "\n") + "\n")
+  expect run.exit_code == 0 and run.stdout.ends_with("\nYou leave the kitchen.\n")
+
+  starts = ["You haven't", "There's", "Back to", "To go", "The head", "Your cost", "The griddle"]
+  run.stdout.lines()
+    .filter(line => line.contains(". You flipped ") or starts.any(start => line.starts_with(start)))
+    .join("\n")
+}
+
+test "with no moves, there's nothing to undo, redo or review" with scenarios {
+  typed = "undo,review,redo,undo to 1,1,undo 1,undo to,undo to 0,undo to 2,"
+    + "undo to x,  UNDO  To  01 ,undo,review,help"
+  with_tool(() => {
+    expect commentary("--deal 7 --second", typed) == """
+      You haven't moved yet.
+      You haven't moved yet.
+      There's nothing to redo.
+      You haven't made that move.
+      To go over your moves, type review, undo, undo to N or redo.
+      To go over your moves, type review, undo, undo to N or redo.
+      You haven't made that move.
+      You haven't made that move.
+      You haven't made that move.
+      Back to your move 1.
+      You haven't moved yet.
+      You haven't moved yet.
+      """
+  })
+}
+
+test "moves taken back wait in their order, through other commands" with scenarios {
+  typed =
+    "1,1,4,1,undo,undo to 2,review,hint,try 2,6,x,board,redo,Redo," + "undo,redo,redo,redo,review"
+  with_tool(() => {
+    expect commentary("--deal 99", typed) == """
+      Back to your move 4.
+      Back to your move 2.
+      1. You flipped 1, for a deficit of 1. Stack 2 was better, for a level game.
+      Your costliest was move 1. Type undo to 1 to try it again.
+      The head cook would flip stack 2, for a deficit of 1.
+      To go over your moves, type review, undo, undo to N or redo.
+      Back to your move 3.
+      There's nothing to redo.
+      1. You flipped 1, for a deficit of 1. Stack 2 was better, for a level game.
+      2. You flipped 1, for a deficit of 2. Stack 2 was better, for a deficit of 1.
+      3. You flipped 4, for a deficit of 2.
+      4. You flipped 1, for a deficit of 2.
+      Your costliest was move 1. Type undo to 1 to try it again.
+      """
+  })
+}
+
+test "a move of your own forgets the moves that wait" with scenarios {
+  typed = "1,1,4,undo to 1,1,redo,1,4,undo to 2,2,redo,review"
+  with_tool(() => {
+    expect commentary("--deal 39", typed) == """
+      Back to your move 1.
+      There's nothing to redo.
+      Back to your move 2.
+      There's nothing to redo.
+      1. You flipped 1, for a deficit of 1. Stack 3 was better, for a level game.
+      2. You flipped 2, for a deficit of 1. Stack 1 was better, for a level game.
+      Your costliest was move 1. Type undo to 1 to try it again.
+      """
+  })
+}
+
+test "a lost game can be reviewed, taken back and played out again" with scenarios {
+  typed = "1,1,4,1,2,1,4,3,1,2,1,3,2,1,3,4,1,7,try 2,hint,9,board,redo,review,"
+    + "undo,undo,hint,redo,redo,quit"
+  with_tool(() => {
+    expect commentary("--deal 99", typed) == """
+      The griddle is empty. The computer wins, 2 to 0.
+      There's nothing left to flip.
+      There's nothing left to flip.
+      There's nothing left to flip.
+      There's nothing left to flip.
+      To go over your moves, type review, undo, undo to N or redo.
+      There's nothing to redo.
+      1. You flipped 1, for a deficit of 1. Stack 2 was better, for a level game.
+      2. You flipped 1, for a deficit of 2. Stack 2 was better, for a deficit of 1.
+      3. You flipped 4, for a deficit of 2.
+      4. You flipped 1, for a deficit of 2.
+      5. You flipped 2, for a deficit of 2.
+      6. You flipped 1, for a deficit of 2.
+      7. You flipped 4, for a deficit of 1.
+      8. You flipped 3, for a deficit of 4. Stack 2 was better, for a deficit of 1.
+      9. You flipped 1, for a loss by 2. Stack 2 was better, for a deficit of 3.
+      10. You flipped 2, for a loss by 2.
+      11. You flipped 1, for a loss by 2.
+      12. You flipped 3, for a loss by 2.
+      13. You flipped 2, for a loss by 2.
+      14. You flipped 1, for a loss by 2.
+      15. You flipped 3, for a loss by 2.
+      16. You flipped 4, for a loss by 2.
+      Your costliest was move 1. Type undo to 1 to try it again.
+      Back to your move 16.
+      Back to your move 15.
+      The head cook would flip stack 3, for a loss by 2.
+      The griddle is empty. The computer wins, 2 to 0.
+      """
+  })
+}
+
+test "a draw is a level game, and the earliest of equal costs is costliest" with scenarios {
+  typed = "1,1,1,2,4,1,3,1,1,2,4,3,1,4,review"
+  with_tool(() => {
+    expect commentary("--deal 254 --level hard", typed) == """
+      The griddle is empty. It's a draw, at 3 each.
+      1. You flipped 1, for a deficit of 1. Stack 3 was better, for a level game.
+      2. You flipped 1, for a deficit of 1.
+      3. You flipped 1, for a deficit of 1. Stack 4 was better, for a level game.
+      4. You flipped 2, for a deficit of 4. Stack 1 was better, for a deficit of 1.
+      5. You flipped 4, for a deficit of 3.
+      6. You flipped 1, for a deficit of 5. Stack 2 was better, for a deficit of 4.
+      7. You flipped 3, for a deficit of 4.
+      8. You flipped 1, for a deficit of 1.
+      9. You flipped 1, for a level game.
+      10. You flipped 2, for a level game.
+      11. You flipped 4, for a level game.
+      12. You flipped 3, for a level game.
+      13. You flipped 1, for a level game.
+      14. You flipped 4, for a level game.
+      Your costliest was move 1. Type undo to 1 to try it again.
+      """
+  })
+}
+
+test "a game that followed the best ranks has no costliest move" with scenarios {
+  typed = "2,4,1,3,1,1,3,2,4,3,1,4,2,3,4,review,undo to 15,hint,review"
+  with_tool(() => {
+    expect commentary("--deal 52 --level easy --second", typed) == """
+      The griddle is empty. You win, 2 to 0!
+      1. You flipped 2, for a deficit of 1.
+      2. You flipped 4, for a deficit of 1.
+      3. You flipped 1, for a deficit of 2.
+      4. You flipped 3, for a level game.
+      5. You flipped 1, for a level game.
+      6. You flipped 1, for a level game.
+      7. You flipped 3, for a deficit of 1.
+      8. You flipped 2, for a deficit of 1.
+      9. You flipped 4, for a deficit of 1.
+      10. You flipped 3, for a level game.
+      11. You flipped 1, for a win by 2.
+      12. You flipped 4, for a win by 2.
+      13. You flipped 2, for a win by 2.
+      14. You flipped 3, for a win by 2.
+      15. You flipped 4, for a win by 2.
+      The head cook couldn't have done better.
+      Back to your move 15.
+      The head cook would flip stack 4, for a win by 2.
+      1. You flipped 2, for a deficit of 1.
+      2. You flipped 4, for a deficit of 1.
+      3. You flipped 1, for a deficit of 2.
+      4. You flipped 3, for a level game.
+      5. You flipped 1, for a level game.
+      6. You flipped 1, for a level game.
+      7. You flipped 3, for a deficit of 1.
+      8. You flipped 2, for a deficit of 1.
+      9. You flipped 4, for a deficit of 1.
+      10. You flipped 3, for a level game.
+      11. You flipped 1, for a win by 2.
+      12. You flipped 4, for a win by 2.
+      13. You flipped 2, for a win by 2.
+      14. You flipped 3, for a win by 2.
+      The head cook couldn't have done better.
+      """
+  })
+}
+
+test "a loss ranks below a larger deficit, and that can be the costliest move" with scenarios {
+  typed = "1,1,3,4,1,2,4,3,1,1,2,4,3,4,review"
+  with_tool(() => {
+    expect commentary("--deal 686 --level hard", typed) == """
+      The griddle is empty. The computer wins, 3 to 1.
+      1. You flipped 1, for a level game.
+      2. You flipped 1, for a level game.
+      3. You flipped 3, for a level game.
+      4. You flipped 4, for a deficit of 1.
+      5. You flipped 1, for a deficit of 1.
+      6. You flipped 2, for a deficit of 2.
+      7. You flipped 4, for a deficit of 2.
+      8. You flipped 3, for a deficit of 2.
+      9. You flipped 1, for a deficit of 1.
+      10. You flipped 1, for a loss by 2. Stack 4 was better, for a deficit of 5.
+      11. You flipped 2, for a loss by 2.
+      12. You flipped 4, for a loss by 2.
+      13. You flipped 3, for a loss by 2.
+      14. You flipped 4, for a loss by 2.
+      Your costliest was move 10. Type undo to 10 to try it again.
+      """
+  })
+}
+
+test "the costliest move can be tried again, and the review follows the new game" with scenarios {
+  typed = "1,4,1,1,2,2,3,1,2,4,1,3,2,4,review,undo to 5,hint,3,1,4,2,1,2,4,3,1,4,review,q"
+  with_tool(() => {
+    expect commentary("--deal 117", typed) == """
+      The griddle is empty. It's a draw, at 5 each.
+      1. You flipped 1, for a deficit of 1. Stack 4 was better, for a level game.
+      2. You flipped 4, for a level game.
+      3. You flipped 1, for a deficit of 1.
+      4. You flipped 1, for a deficit of 1. Stack 3 was better, for a level game.
+      5. You flipped 2, for a deficit of 2. Stack 3 was better, for a level game.
+      6. You flipped 2, for a deficit of 1.
+      7. You flipped 3, for a level game.
+      8. You flipped 1, for a level game.
+      9. You flipped 2, for a level game.
+      10. You flipped 4, for a level game. Stack 3 was better, for a win by 2.
+      11. You flipped 1, for a level game.
+      12. You flipped 3, for a level game.
+      13. You flipped 2, for a level game.
+      14. You flipped 4, for a level game.
+      Your costliest was move 5. Type undo to 5 to try it again.
+      Back to your move 5.
+      The head cook would flip stack 3, for a level game.
+      The griddle is empty. You win, 9 to 5!
+      1. You flipped 1, for a deficit of 1. Stack 4 was better, for a level game.
+      2. You flipped 4, for a level game.
+      3. You flipped 1, for a deficit of 1.
+      4. You flipped 1, for a deficit of 1. Stack 3 was better, for a level game.
+      5. You flipped 3, for a level game.
+      6. You flipped 1, for a level game.
+      7. You flipped 4, for a lead of 2.
+      8. You flipped 2, for a win by 2.
+      9. You flipped 1, for a win by 4.
+      10. You flipped 2, for a win by 4.
+      11. You flipped 4, for a win by 4.
+      12. You flipped 3, for a win by 4.
+      13. You flipped 1, for a win by 4.
+      14. You flipped 4, for a win by 4.
+      Your costliest was move 1. Type undo to 1 to try it again.
+      """
+  })
+}
