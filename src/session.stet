@@ -55,21 +55,57 @@ fn parse_patch(word: Str) -> Patch? {
 pub type Session {
   pub readonly game: Game,
   skill: Skill,
+  opening: Game,              // As it was dealt. Only the claims read it.
   standing: List<Move> = [],  // The moves that led to `game`, from the first.
   waiting: List<Move> = [],   // The moves that were taken back, from the earliest.
   has_quit: Bool = false,
 }
   claim @game.is_over() or @game.mover == :human
+  // The moves that stand lead from the opening to this game, and those that wait lead on from it.
+  claim lead_on_from(after_replies(@opening, @skill.depth), @standing, @skill.depth)
+  claim @game
+    == reached(after_replies(@opening, @skill.depth), @standing, @standing.size, @skill.depth)
+  claim lead_on_from(@game, @waiting, @skill.depth)
+
+// Each move was made in the game that the one before it led to.
+spec fn lead_on_from(first: Game, moves: [Move], depth: Int) -> Bool {
+  every at in 0..moves.size { moves[at].before == reached(first, moves, at, depth) }
+}
+
+spec fn reached(first: Game, moves: [Move], count: Int, depth: Int) -> Game {
+  last = moves.get(count - 1) else return first
+  after_replies(played(last.before, last.from), depth)
+}
+
+// What a new run gives if the first `count` of these stacks are typed. It uses no stored game.
+spec fn fresh_run(opening: Game, moves: [Move], count: Int, depth: Int) -> Game {
+  decreases count
+
+  if count <= 0 or count > moves.size { return after_replies(opening, depth) }
+  after_replies(played(fresh_run(opening, moves, count - 1, depth), moves[count - 1].from), depth)
+}
+
+// After any mix of commands, the game is what a fresh run gives for the moves that stand. So is
+// the game that's kept from before each of them, which is what `undo` and `review` use.
+pub proof fn is_a_fresh_run(session: Session, count: Int) {
+  require 0 <= count <= session.standing.size
+
+  claim fresh_run(session.opening, session.standing, count, session.skill.depth)
+    == if count == session.standing.size { session.game } else { session.standing[count].before }
+
+  if count > 0 { is_a_fresh_run(session, count - 1) }
+}
 
 // Returns the session, and the lines that lead up to the human's first move.
 pub fn start(take opening: Game, skill: Skill) -> (Session, List<Text>) {
   claim terminates
   claim result.0.skill == skill and result.0.game == after_replies(opening, skill.depth)
+  claim result.0.opening == opening and result.0.standing == [] and result.0.waiting == []
 
   var game = opening
   var lines = board.draw(game)
   lines.append(computer_turns(edit game, skill))
-  (Session { game, skill }, lines)
+  (Session { game, skill, opening }, lines)
 }
 
 pub fn Session.is_open(self) -> Bool { not @has_quit }
@@ -90,22 +126,47 @@ pub fn Session.respond(edit self, command: Command) -> List<Text> {
   require @is_open()
 
   claim terminates
-  claim @skill == old @skill
+  claim @skill == old @skill and @opening == old @opening
 
   // The stack that you name is the one that's played, and then only the computer's replies.
   claim if command is :lift(from) {
     @game == after_replies(played(old @game, from), @skill.depth)
   }
 
-  // Lifting one of your own stacks always brings the end nearer.
+  // Lifting one of your own stacks always brings the end nearer. That move then stands, and those
+  // that were waiting are forgotten.
   claim if command is :lift(from) and from < 4 and (old @game).griddle.stacks[from].size > 0 {
     @game.turns_left() < (old @game).turns_left()
+      and @standing == old @standing + [Move { before: old @game, from }]
+      and @waiting == []
   }
 
-  // Besides that, only `undo` and `redo` change the game.
-  claim identical(@game, old @game)
-    or command is :undo | :undo_to(_) | :redo
+  // `undo` goes back to before the move that it names. Those taken back wait in their order.
+  spec named = match command {
+    :undo => old @standing.size
+    :undo_to(some(number)) => number
+    else => 0
+  }
+
+  claim if 1 <= named <= old @standing.size {
+    @game == (old @standing)[named - 1].before
+      and @standing == (old @standing)[..named - 1]
+      and @waiting == (old @standing)[named - 1..] + old @waiting
+  }
+
+  // `redo` plays the earliest that waits, as if it had been typed, and the rest still wait.
+  claim if command is :redo and (old @waiting).first() is some(move) {
+    (old @game).refusal(move.from) is none
+      and @game == after_replies(played(old @game, move.from), @skill.depth)
+      and @standing == old @standing + [move]
+      and @waiting == (old @waiting)[1..]
+  }
+
+  // Nothing else changes the game, or which moves stand and wait.
+  claim (identical(@game, old @game) and @standing == old @standing and @waiting == old @waiting)
     or (command is :lift(from) and from < 4 and (old @game).griddle.stacks[from].size > 0)
+    or 1 <= named <= old @standing.size
+    or (command is :redo and old @waiting.size > 0)
 
   // A hint names the search's choice for 12 turns, at any level, and where those turns stop.
   claim if command is :hint and not (old @game).is_over() {
