@@ -1,7 +1,8 @@
 // Goes over the human's moves, and sets each beside the hint that they could have had.
+import ./best_play { best_rank, played }
 import ./board { number }
 import ./computer { Skill }
-import ./game { Move }
+import ./game { Game, Move }
 import ./outlook { Outlook }
 import ./ring { Patch }
 import ./story
@@ -12,6 +13,12 @@ data Choice { from: Patch, outlook: Outlook }
 data Assessment { made: Choice, better: Choice? }
 
 pub fn lines(moves: [Move]) -> List<Text> {
+  claim result.size == moves.size + 1
+  claim every at in 0..moves.size { result[at] == "{at + 1}. {assess(moves[at]).sentences()}" }
+  claim if costliest(moves.map(move => assess(move))) is some(at) {
+    result[moves.size] == "Your costliest was move {at + 1}. Type undo to {at + 1} to try it again."
+  }
+
   if moves.is_empty() { return [story.no_moves] }
   assessments = moves.map(move => assess(move))
   var text = List.filled_by(moves.size, at => "{at + 1}. {assessments[at].sentences()}")
@@ -23,7 +30,27 @@ pub fn lines(moves: [Move]) -> List<Text> {
   text
 }
 
+// The human's rank where 12 turns of best play stop, if the first of them lifts this stack.
+spec fn rank_after(game: Game, from: Patch) -> Int { best_rank(played(game, from), :human, 11) }
+
 fn assess(move: Move) -> Assessment {
+  spec own_rank = rank_after(move.before, move.from)
+  claim result.made.from == move.from and result.made.outlook == Outlook.of_rank(own_rank)
+
+  // A better stack is the one that the hint would have named, with the hint's outlook.
+  claim if result.better is some(better) {
+    better.from == computer.choose(move.before, 12)
+      and better.outlook == Outlook.of_rank(rank_after(move.before, better.from))
+      and rank_after(move.before, better.from) > own_rank
+  }
+
+  // It never lets a move pass if any other would have ranked higher.
+  claim if result.better is none {
+    every other: Patch {
+      if move.before.refusal(other) is none { rank_after(move.before, other) <= own_rank }
+    }
+  }
+
   best = computer.best_candidate(move.before, Skill.hard.depth)
   rank = if best.from == move.from {
     best.rank
@@ -54,12 +81,43 @@ fn Assessment.cost(self) -> (Int, Int)? {
 
 // The position of the costliest move, or none if no move had a better stack.
 fn costliest(assessments: [Assessment]) -> Int? {
+  claim (result is none) == every assessment in assessments { assessment.better is none }
+  claim if result is some(at) { is_costliest(assessments, at) }
+
   var worst: (Int, (Int, Int))? = none
   for at, assessment in assessments {
+    invariant (worst is none) == every earlier in 0..at { assessments[earlier].better is none }
+    invariant if worst is some((leader, most)) {
+      is_costliest(assessments[..at], leader) and assessments[leader].cost() == most
+    }
+
     cost = assessment.cost() else continue
     if worst is some((_, most)) and cost <= most { continue }
     worst = (at, cost)
   }
 
   (try worst).0
+}
+
+// Of the moves with a better stack, it fell furthest, then gave up most points, then came first.
+spec fn is_costliest(assessments: [Assessment], at: Int) -> Bool {
+  worst = assessments.get(at) else return false
+  worst_better = worst.better else return false
+  fall = step(worst_better.outlook) - step(worst.made.outlook)
+  points = worst_better.outlook.lead - worst.made.outlook.lead
+  every other in 0..assessments.size {
+    if assessments[other].better is some(better) {
+      made = assessments[other].made
+      other_fall = step(better.outlook) - step(made.outlook)
+      other_points = better.outlook.lead - made.outlook.lead
+      fall > other_fall
+        or (fall == other_fall
+          and (points > other_points or (points == other_points and at <= other)))
+    }
+  }
+}
+
+// Ahead is 2, level is 1 and behind is 0.
+spec fn step(outlook: Outlook) -> Int {
+  if outlook.lead > 0 { 2 } else if outlook.lead == 0 { 1 } else { 0 }
 }

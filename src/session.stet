@@ -176,6 +176,9 @@ pub fn Session.respond(edit self, command: Command) -> List<Text> {
       and advice == "The head cook would flip stack {choice + 1}, for {hope.phrase()}."
   }
 
+  // A review is of the moves that stand.
+  claim if command is :review { result == review.lines(old @standing) }
+
   match command {
     :lift(_) | :preview(_) | :hint if @game.is_over() => ["There's nothing left to flip."]
     :lift(from) => @lift(from)
