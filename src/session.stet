@@ -30,6 +30,12 @@ pub fn parse(line: Str) -> Command {
       == (line.lower_ascii().word_list() is [word] and parsed_int(word) == patch + 1)
   }
 
+  // Only their own words are read as the other commands that change the game.
+  spec words = line.lower_ascii().word_list()
+  claim (result == :undo) == (words is ["undo"]) and (result == :redo) == (words is ["redo"])
+  claim (result is :undo_to(_)) == (words is ["undo", "to", _])
+  claim if result is :undo_to(some(number)) { words is [_, _, word] and parsed_int(word) == number }
+
   lowered = line.lower_ascii()
   match lowered.words().list() {
     ["hint"] => :hint
