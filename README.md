@@ -54,6 +54,27 @@ A player with nothing to lift passes. When the griddle is empty, the higher scor
 Type `1` to `4` to flip that stack, `try 1` to see what that would do, or `hint`, `board`, `help`
 or `quit`.
 
+## Going over a game
+
+A hint looks at 12 turns of best play by both sides, at any level, and gives the *outlook* where they
+stop. That's a win or a loss if someone has won by then, and otherwise a lead, a deficit or a level
+game.
+
+    The head cook would flip stack 4, for a win by 2.
+
+`review` gives the outlook of each of your moves, and the hint's stack wherever that was better. This
+is `--deal 99`, after `1`, `1`, `4` and `1`:
+
+    1. You flipped 1, for a deficit of 1. Stack 2 was better, for a level game.
+    2. You flipped 1, for a deficit of 2. Stack 2 was better, for a deficit of 1.
+    3. You flipped 4, for a deficit of 2.
+    4. You flipped 1, for a deficit of 2.
+    Your costliest was move 1. Type undo to 1 to try it again.
+
+`undo` takes back your last move with any replies to it, and `undo to 3` takes back move 3 and all
+after it. `redo` plays them again one at a time, until you play a move yourself. The program stays
+open when the game is over, so that you can still review it or take moves back.
+
 ## What's proved
 
 In every position:
@@ -67,14 +88,14 @@ Of every whole turn (the claims on `Game.play`, in the terms of src/rules.stet):
 - The mover lifts one of their own stacks. Its pieces are turned over, and no others. They land old
   top first, one on top of each following patch, lapping the ring if there are enough.
 - Then the lower face of each bottom piece browns once, by its patch's heat. No other face changes,
-  and none ever gets paler.
+  and no turn ever makes one paler.
 - Every burnt piece is scraped off, and costs the owner of its patch a point.
 - The harvest takes all the finished pieces from where the sowing ended, and from each patch behind
   it up to the first that has none. It takes nothing else, and each one scores for the mover.
 - All the other pieces stay where they were or where they fell, in order.
 - The other player moves next, unless they have nothing to lift.
-- A turn can't crash, and every game ends within 640 turns. That bound is loose: a usual game takes
-  about 26.
+- A turn can't crash, and every game ends within 640 turns, not counting any that are taken back.
+  That bound is loose: a usual game takes about 26.
 
 Of the computer and your commands:
 
@@ -83,31 +104,46 @@ Of the computer and your commands:
   Within each, it takes the largest lead, then the longest harvest, then the lowest patch.
 - It never passes up a sure win within that depth, and chooses a move that surely loses within it
   only if every move does.
-- A line is read as a move just if it's a patch's number, by itself. No command changes the game,
-  except lifting one of your stacks, which always does. After each, it's your turn or the game is
-  over.
+- A line is read as a move just if it's a patch's number, by itself. Lifting one of your stacks
+  always changes the game. Besides that, only `undo`, `undo to N` and `redo` do, so a review never
+  does. After each command, it's your turn or the game is over.
 - The stack that you name is the one that's played. The computer then plays the search's choice for
   its level, for as long as it has the move, and nothing else is played.
-- A hint names the search's choice for 12 turns ahead, at any level.
+- After any mix of moves, `undo` and `redo`, the game is exactly what a fresh run gives for the
+  moves that stand.
+- `undo` goes back to just before the move that it names. Moves taken back wait in their order, and
+  `redo` plays the earliest, which is always legal. Playing a move yourself forgets those waiting,
+  and nothing else does.
+- Until the game is over, a hint names the search's choice for 12 turns ahead, at any level, with the
+  outlook where those turns stop.
+- A review has a line for each move that stands, with its outlook. It names a better stack just if
+  one ranks strictly higher, and that's the stack and outlook of the hint that you'd have had. The
+  costliest move is the one that the rule in NOTES.md gives. Putting outlooks and those lines into
+  words is only tested.
 - No command makes the program loop forever. How long the computer thinks isn't proved.
 
 ## What's only tested
 
-Apart from the hint, the proofs stop at the game's state, and say nothing about the text.
+Apart from hints and reviews, the proofs stop at the game's state, and say nothing about the text.
 
 - That the levels look 1, 4 and 12 turns ahead.
 - The deal, who moves first, the options, the exit codes 0 and 2, and reading the commands that
-  aren't moves.
+  don't change the game.
+- That the program stays open after the verdict, and what it answers there.
+- That a review takes under a second. The slowest of 1,000 games took about a quarter of one.
 - Everything else that's printed, including the prompt, previews, the verdict, and the order in
   which a harvest's patches are named.
 
 Random whole games are also compared with a separate model of the rules, and the search with plain
 minimax. In other random games, every board is read back, every burn is checked against what the
 help says of `!`, and every answer to a move or a preview is checked line for line.
+Random mixes of moves, `undo` and `redo` are compared with fresh runs, and reviews with real hints.
 
 ## What's checked at run time
 
 - That a game starts with 32 pieces and none of them burnt.
 - That a burnt piece isn't cooked again, when the board works out its marks.
-- That the computer isn't asked to move, and no command is carried out, once the game is over.
+- That the computer isn't asked to move once the game is over, and no command is carried out once
+  you've quit.
+- That each move that's kept for `undo` and `review` was yours, and legal.
 - Arithmetic and indexes outside a turn and the search, such as in drawing the board.
