@@ -34,7 +34,7 @@ pub fn parse(line: Str) -> Command {
   spec words = line.lower_ascii().word_list()
   claim (result == :undo) == (words is ["undo"]) and (result == :redo) == (words is ["redo"])
   claim (result is :undo_to(_)) == (words is ["undo", "to", _])
-  claim if result is :undo_to(some(number)) { words is [_, _, word] and parsed_int(word) == number }
+  claim if result is :undo_to(number) { words is [_, _, word] and word.to_int() == number }
 
   lowered = line.lower_ascii()
   match lowered.words().list() {
