@@ -32,23 +32,24 @@ None.
 - Pieces are served from either half of the ring. A pass takes no time, so nothing cooks in it.
 - The computer assumes the best play from both sides. Where a line of play stops, a win ranks first,
   then a draw or a game that's still going, and then a loss. Within each, a larger lead or a smaller
-  deficit is better, and a draw is a lead of 0. A game that ends on the last turn looked at has ended.
+  deficit is better, and a draw is a lead of 0. A game that ends on the last turn looked at has
+  ended.
 - Among equal moves it takes the longest harvest, and then the lowest patch. A hint is the hard
   computer's choice, at any level.
 - A move's outlook is where the hint's 12 turns of best play stop, counting that move, at any level.
   It's a win or a loss only if the game has ended there, and a draw is `a level game`.
 - A review names the hint's stack only where it ranks strictly higher, and not by a tie-break.
-- Of the moves with a better stack, the costliest fell furthest below it on the scale ahead (a win or
-  a lead), level, behind (a loss or a deficit). Among equals it gave up most points, which is the
+- Of the moves with a better stack, the costliest fell furthest below it on the scale ahead (a win
+  or a lead), level, behind (a loss or a deficit). Among equals it gave up most points, which is the
   better outlook's number less its own, with deficits and losses negative. Then it's the earliest.
   The points can be negative: a loss by 2 in place of a deficit of 5 gives up -3.
 - Your own moves are numbered from 1. Taking one back takes back the replies to it, but never the
   computer's opening move.
 - With no moves, `undo` and `review` say `You haven't moved yet.` `undo to` with any word that isn't
   the number of a move that stands says `You haven't made that move.`, even with no moves.
-- Moves taken back wait in their order, and `redo` plays the earliest as if you'd typed it. Playing a
-  move yourself forgets them all, even if it's the one that was next. Nothing else does, not even a
-  move that's refused.
+- Moves taken back wait in their order, and `redo` plays the earliest as if you'd typed it. Playing
+  a move yourself forgets them all, even if it's the one that was next. Nothing else does, not even
+  a move that's refused.
 - After the verdict, the program stays open until you quit. Any patch's number, `try` with one, or
   `hint` then gets `There's nothing left to flip.` All else works as usual, and `undo` resumes play.
 - A review should take under a second.

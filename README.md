@@ -56,14 +56,14 @@ or `quit`.
 
 ## Going over a game
 
-A hint looks at 12 turns of best play by both sides, at any level, and gives the *outlook* where they
-stop. That's a win or a loss if someone has won by then, and otherwise a lead, a deficit or a level
-game.
+A hint looks at 12 turns of best play by both sides, at any level, and gives the *outlook* where
+they stop. That's a win or a loss if someone has won by then, and otherwise a lead, a deficit or a
+level game.
 
     The head cook would flip stack 4, for a win by 2.
 
-`review` gives the outlook of each of your moves, and the hint's stack wherever that was better. This
-is `--deal 99`, after `1`, `1`, `4` and `1`:
+`review` gives the outlook of each of your moves, and the hint's stack wherever that was better.
+This is `--deal 99`, after `1`, `1`, `4` and `1`:
 
     1. You flipped 1, for a deficit of 1. Stack 2 was better, for a level game.
     2. You flipped 1, for a deficit of 2. Stack 2 was better, for a deficit of 1.
@@ -100,8 +100,8 @@ Of every whole turn (the claims on `Game.play`, in the terms of src/rules.stet):
 Of the computer and your commands:
 
 - For any depth that it's given, the search picks the move that trying every line would
-  (src/best_play.stet). A win ranks first, then a draw or a game that's still going, and then a loss.
-  Within each, it takes the largest lead, then the longest harvest, then the lowest patch.
+  (src/best_play.stet). A win ranks first, then a draw or a game that's still going, and then a
+  loss. Within each, it takes the largest lead, then the longest harvest, then the lowest patch.
 - It never passes up a sure win within that depth, and chooses a move that surely loses within it
   only if every move does.
 - A line is read as a move just if it's a patch's number, by itself. Lifting one of your stacks
@@ -114,8 +114,8 @@ Of the computer and your commands:
 - `undo` goes back to just before the move that it names. Moves taken back wait in their order, and
   `redo` plays the earliest, which is always legal. Playing a move yourself forgets those waiting,
   and nothing else does.
-- Until the game is over, a hint names the search's choice for 12 turns ahead, at any level, with the
-  outlook where those turns stop.
+- Until the game is over, a hint names the search's choice for 12 turns ahead, at any level, with
+  the outlook where those turns stop.
 - A review has a line for each move that stands, with its outlook. It names a better stack just if
   one ranks strictly higher, and that's the stack and outlook of the hint that you'd have had. The
   costliest move is the one that the rule in NOTES.md gives. Putting outlooks and those lines into

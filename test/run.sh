@@ -14,9 +14,10 @@ for level in easy medium hard; do
   done
 done
 
-# The slowest review of 1,000 random and drawn-out games needs about a quarter of a second. The limit
-# is on processor time, so that a busy machine doesn't fail it.
-printf '%s\n' 2 2 2 2 2 4 3 3 4 2 1 1 3 2 3 1 4 2 review | (ulimit -t 1; "$PROGRAM" --deal 933) > out
+# The slowest review of 1,000 random and drawn-out games needs about a quarter of a second. The
+# limit is on processor time, so that a busy machine doesn't fail it.
+printf '%s\n' 2 2 2 2 2 4 3 3 4 2 1 1 3 2 3 1 4 2 review > typed
+(ulimit -t 1; "$PROGRAM" --deal 933) < typed > out
 expect_text '18. You flipped 2, for '
 
 # A huge line and bytes that aren't text are just lines that it doesn't know.
