@@ -36,6 +36,20 @@ test "the board shows stacks from the bottom up, with their heat and marks" {
     """
 }
 
+test "a cold patch has no flames, and nothing on it is about to burn" {
+  var pieces = [Piece {}; piece_count]
+  for id in [0, 4, 16, 20] { pieces[id] = Piece { back: 9 } }
+  lines = draw(Game.new(Griddle.new([1, 0, 2, 3, 1, 0, 2, 3], pieces), :human))
+  expect (lines[4..7] + lines[11..14]).join("\n") == """
+             0/0       0/0       0/9       0/9!
+      .--<--[ 8 ]--<--[ 7 ]--<--[ 6 ]--<--[ 5 ]--<--.
+      |      ^^^       ^^                   ^       |
+      |      0/9!      0/9       0/0       0/0      |
+      '-->--[ 1 ]-->--[ 2 ]-->--[ 3 ]-->--[ 4 ]-->--'
+              ^                  ^^        ^^^
+    """
+}
+
 // What a player sees in a patch's column, from the bottom up, if they look above its label.
 fn read_stack(lines: [Text], patch: Patch) -> List<Text> {
   label = "[ {patch + 1} ]"

@@ -19,6 +19,8 @@ pub type Game {
     == 32
   // Whoever's turn it is has a move.
   claim @griddle.cooking_count() == 0 or has_stack(@griddle, @mover)
+  // Some patch is hot. If none were, no piece could ever leave the griddle.
+  claim @griddle.heats.any(heat => heat > 0)
   // No burnt piece is left on the griddle.
   claim none_burnt(@griddle)
   // The points lost are just the pieces that are burnt, so none of those is counted as served.
@@ -47,6 +49,7 @@ pub data Move { before: Game, from: Patch }
 pub fn Game.new(take griddle: Griddle, first: Player) -> Game {
   require griddle.cooking_count() == piece_count
   require every piece in griddle.pieces { not piece.is_burnt() }
+  require griddle.heats.any(heat => heat > 0)
 
   claim result.griddle == griddle and result.human == Tally {} and result.computer == Tally {}
 

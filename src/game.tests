@@ -36,3 +36,14 @@ test "a piece burns before it can be served, and costs the owner of its patch" {
   expect (game.human, game.computer) == (Tally {}, Tally { burnt: 1 })
   expect game.lead(:human) == 1
 }
+
+test "a cold patch browns nothing, but pieces land on it, and are served and lifted from it" {
+  var pieces = [Piece {}; piece_count]
+  pieces[16] = Piece { back: 9 }
+  pieces[17] = Piece { front: 2, back: 2 }
+  var game = Game.new(Griddle.new([0, 1, 1, 1, 0, 1, 1, 1], pieces), :human)
+  expect game.play_legal(0) == Turn { player: :human, from: 0, last: 4, burnt: [], served: [4] }
+  expect game.griddle.stacks[4] == [16, 18, 19, 0] and game.griddle.pieces[16] == pieces[16]
+  expect game.play_legal(4).last == 0
+  expect game.griddle.stacks[0] == [16] and game.griddle.pieces[16] == pieces[16].flipped()
+}

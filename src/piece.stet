@@ -6,8 +6,8 @@ pub const browned_level = 2
 // A face is burnt from this level on.
 pub const burnt_level = 10
 
-// The levels that a patch adds, each turn, to the face that touches it.
-pub type Heat = Int where 1 <= it <= 3
+// The levels that a patch adds, each turn, to the face that touches it. A cold patch adds none.
+pub type Heat = Int where 0 <= it <= 3
 
 pub type Level = Int where it >= 0
 
