@@ -1,6 +1,7 @@
 // The stacks on the griddle, and the things that can happen to them in a turn.
+import ./heats { Heats }
 import ./piece { Heat, Piece }
-import ./ring { Patch, ahead, patch_count }
+import ./ring { Patch, ahead, patch_count, patches_per_player }
 
 pub const starting_height = 4
 pub const piece_count = patch_count * starting_height
@@ -41,6 +42,11 @@ pub fn Griddle.new(heats: [Heat; patch_count], pieces: [Piece; piece_count]) -> 
   }
 
   Griddle { heats, pieces, stacks }
+}
+
+// Gives both halves of the ring the chosen heats.
+pub fn Griddle.set_heats(edit self, chosen: Heats) {
+  for patch in 0..patch_count { @heats[patch] = chosen.half[patch % patches_per_player] }
 }
 
 pub fn Griddle.cooking_count(self) -> Int { @stacks.sum(stack => stack.size) }

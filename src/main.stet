@@ -4,6 +4,7 @@ import io
 import ./computer { Skill }
 import ./deal { deal }
 import ./game { Game }
+import ./heats { Heats }
 import ./session
 import ./story
 
@@ -11,10 +12,13 @@ import ./story
 data Options {
   level: Skill = :medium,  // how far the computer looks ahead
   deal: Int?,              // play this numbered opening instead of a random one
+  heats: Heats?,           // heats of 0 to 3 for patches 1 to 4 and 5 to 8, as in 1023 (not 0000)
   second: Bool,            // let the computer move first
 }
 
-Options is cli.Cli { level as "--level", deal as "--deal N" }
+Options is cli.Cli {
+  level as "--level", deal as "--deal N", heats as "--heats NNNN"
+}
 
 // Random deals have short numbers, so that they're easy to type again.
 const random_deals = 100_000
@@ -26,8 +30,14 @@ fn print_lines(lines: [Text]) {
 fn main() -> u8 {
   options = cli.read<Options>("hashbrowns") catch e { return cli.report(e) }
   seed = options.deal else Random.below(random_deals)
-  game = Game.new(deal(seed), if options.second { :computer } else { :human })
-  print_lines(["Hash Browns on the Move (deal {seed}, {options.level.name})", ""])
+  var griddle = deal(seed), settings = "deal {seed}, {options.level.name}"
+  if options.heats is some(chosen) {
+    griddle.set_heats(chosen)
+    settings.add(", heats {chosen}")
+  }
+
+  game = Game.new(griddle, if options.second { :computer } else { :human })
+  print_lines(["Hash Browns on the Move ({settings})", ""])
   print_lines([story.rules, ""])
 
   var (kitchen, opening) = session.start(game, options.level)

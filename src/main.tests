@@ -162,6 +162,30 @@ test "a wrong option is refused" with scenarios {
   })
 }
 
+test "the title gives the heats as they were typed, and both halves show them" with scenarios {
+  with_tool(() => {
+    output = run_command("--deal 7 --heats 0213").stdout
+    expect output.starts_with("Hash Browns on the Move (deal 7, medium, heats 0213)\n")
+    expect output.contains("[ 5 ]--<--.\n  |      ^^^        ^        ^^                 |\n")
+    expect output.contains("[ 4 ]-->--'\n                   ^^         ^        ^^^\n")
+  })
+}
+
+test "wrong heats get only an error that names the option, and so do all cold ones" with scenarios {
+  with_tool(() => {
+    for value in ["123", "1243", "+123", "1,0,2,3", "-123", "01023", "", "--second", "0000"] {
+      run = run_command("--deal 7 --heats {value}")
+      expect run.exit_code == 2 and run.stdout == "" and run.stderr.contains("--heats")
+    }
+  })
+}
+
+test "--help describes the heats" with scenarios {
+  with_tool(() => {
+    expect run_command("--help").stdout.contains("--heats NNNN  heats of 0 to 3 for patches")
+  })
+}
+
 test "a preview shows just what the move then does" with scenarios {
   with_tool(() => {
     output = run_command("--deal 7", input: "try 5\ntry 2\n2\n").stdout

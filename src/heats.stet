@@ -1,0 +1,35 @@
+// The heats that a player chooses for a game, in place of the deal's.
+import ./piece { Heat }
+import ./ring { patches_per_player }
+
+// The heats of one half of the ring, from its first patch.
+pub type Heats { pub readonly half: [Heat; patches_per_player] }
+  // With every patch cold, the game could never end.
+  claim @half.any(heat => heat > 0)
+
+pub Heats is Shown {
+  fn text(self) -> Text { "{@half[0]}{@half[1]}{@half[2]}{@half[3]}" }
+}
+
+pub Heats is FromText {
+  misfit = "has to be four digits from 0 to 3, and not 0000, since that game couldn't end"
+
+  fn read(text: Str) -> Heats? { parse(text) }
+}
+
+pub fn parse(text: Str) -> Heats? {
+  if text.size != patches_per_player { return none }
+  var half: [Heat; patches_per_player] = [0; patches_per_player]
+  for patch in 0..patches_per_player { half[patch] = try Heat.of(Int(text[patch]) - '0') }
+  if half.any(heat => heat > 0) { Heats { half } } else { none }
+}
+
+expect parse("1023")?.half == [1, 0, 2, 3]
+
+expect parse(each("", "123", "12301", "1243", "+123", "-123", "1,0,2,3", "12 3", "12é", "0000"))
+  is none
+
+test "every other setting is read, and is shown as it was typed" {
+  typed = each(1..256).to_radix(4, 4)
+  expect parse(typed) is some(heats) and "{heats}" == typed
+}
