@@ -1,6 +1,7 @@
 import random
 import ./deal { deal }
 import ./griddle { piece_count }
+import ./heats
 import ./piece { Piece }
 
 test "the board shows stacks from the bottom up, with their heat and marks" {
@@ -77,8 +78,8 @@ fn expected_stack(griddle: Griddle, patch: Patch) -> List<Text> {
   cells
 }
 
-test "all through a game, every piece is shown, and pieces burn just as the help says" (seed: Int) {
-  var game = Game.new(deal(seed), :human), rng = random.stream(seed, 1)
+fn check_boards_of_random_game(dealt: Griddle, seed: Int) {
+  var game = Game.new(dealt, :human), rng = random.stream(seed, 1)
   while not game.is_over() {
     from: Patch = rng.below(8)
     if game.refusal(from) is not none { continue }
@@ -100,4 +101,15 @@ test "all through a game, every piece is shown, and pieces burn just as the help
       expect turn.burnt.count(burnt => burnt == patch) == Int(will_burn)
     }
   }
+}
+
+test "all through a game, every piece is shown, and pieces burn just as the help says" (seed: Int) {
+  check_boards_of_random_game(deal(seed), seed)
+}
+
+test "so they do with any heats that can be chosen" {
+  setting = each(1..256)
+  var griddle = deal(setting)
+  griddle.set_heats(heats.parse(setting.to_radix(4, 4)) else panic("the heats are refused"))
+  check_boards_of_random_game(griddle, setting)
 }

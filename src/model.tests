@@ -2,6 +2,7 @@
 import random
 import ./deal { deal }
 import ./game { Game }
+import ./heats
 import ./ring { Patch }
 
 data Faces { up: Int, down: Int }
@@ -56,9 +57,18 @@ fn observe(game: Game) -> Model {
   }
 }
 
-// Plays random moves to the end, and returns how many times a player had to pass.
-fn play_beside_model(seed: Int, first: ring.Player) -> Int {
-  var game = Game.new(deal(seed), first), model = observe(game), rng = random.stream(seed, 1)
+// Plays random moves to the end, and returns how many times a player had to pass. `typed` is the
+// value of --heats. The model takes its heats from those digits, and its pieces from a plain deal.
+fn play_beside_model(seed: Int, first: ring.Player, typed: Str? = none) -> Int {
+  var griddle = deal(seed), model = observe(Game.new(griddle, first))
+  if typed is some(digits) {
+    griddle.set_heats(heats.parse(digits) else panic("the heats are refused"))
+    model.heats = digits.repeat(2).bytes.map(digit => Int(digit - '0'))
+  }
+
+  var game = Game.new(griddle, first), rng = random.stream(seed, 1)
+  expect observe(game) == model
+
   var turns = 0, passes = 0
   while rng.choice(model.moves()) is some(choice) {
     expect not game.is_over()
@@ -77,9 +87,10 @@ fn play_beside_model(seed: Int, first: ring.Player) -> Int {
     expect turn.burnt.size == model.burnt.sum() - before.burnt.sum()
     if model.mover == before.mover and not game.is_over() { passes += 1 }
 
-    // Each turn browns a face, and a piece can take 9 levels on one side and 10 on the other.
+    // With no cold patch each turn browns a face, and a piece can take 9 levels on one side and 10
+    // on the other. Otherwise, between such turns, each piece can cross up to three cold patches.
     turns += 1
-    expect turns <= 32 * 19
+    expect turns <= 32 * 19 * if model.heats.has(0) { 1 + 32 * 3 } else { 1 }
   }
 
   expect game.is_over()
@@ -88,6 +99,11 @@ fn play_beside_model(seed: Int, first: ring.Player) -> Int {
 
 test "a whole game follows the model, and ends" (seed: Int, first: ring.Player) {
   _ = play_beside_model(seed, first)
+}
+
+test "a whole game follows the model, and ends, with any heats that can be chosen" {
+  setting = each(1..256)
+  _ = play_beside_model(setting, each(ring.Player.all), setting.to_radix(4, 4))
 }
 
 test "the games that are compared include passes" {

@@ -20,6 +20,12 @@ printf '%s\n' 2 2 2 2 2 4 3 3 4 2 1 1 3 2 3 1 4 2 review > typed
 (ulimit -t 1; "$PROGRAM" --deal 933) < typed > out
 expect_text '18. You flipped 2, for '
 
+# One low burner makes the longest games. They still end, and can be reviewed.
+{ yes "$(printf '1\n2\n3\n4')" | head -n 2560; echo review; } > typed
+"$PROGRAM" --level hard --deal 7 --heats 0001 < typed > out
+expect_text 'The griddle is empty.'
+expect_text '50. You flipped '
+
 # A huge line and bytes that aren't text are just lines that it doesn't know.
 { head -c 10000000 /dev/zero | tr '\0' 1; printf '\n\377\376\n1\n'; } | "$PROGRAM" --deal 7 > out
 expect_text 'You flip stack 1, ending on patch 5.'
