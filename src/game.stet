@@ -27,11 +27,17 @@ pub type Game {
   claim @human.burnt + @computer.burnt == rules.burnt_count(@griddle.pieces)
   // No face of any piece ever gets paler.
   claim every method { none_paler(@griddle.pieces, (old self).griddle.pieces) }
-  // Every game ends, within 640 turns, since each change uses up some of what's left.
+  // Every game ends, since each change uses up some of what's left.
   claim every method { self == old self or @turns_left() < (old self).turns_left() }
 
 // No game goes on for more turns than this.
-pub spec fn Game.turns_left(self) -> Int { rules.browning_left(@griddle.pieces) }
+pub spec fn Game.turns_left(self) -> Int {
+  claim 0 <= result <= if @griddle.heats.has(0) { 144_224 } else { 640 }
+
+  proof rules.turns_are_bounded(@griddle)
+
+  rules.turns_left(@griddle)
+}
 
 spec fn none_paler(now: [Piece; piece_count], before: [Piece; piece_count]) -> Bool {
   every id in 0..piece_count {
@@ -148,7 +154,6 @@ pub fn Game.play(edit self, from: Patch) -> Turn {
   last = @griddle.sow(from)
   @griddle.cook()
   prove rules.cooked_once(old @griddle, from, @griddle.pieces)
-  proof rules.cooking_uses_some_up(old @griddle, from, @griddle.pieces)
 
   spec cooked = @griddle
   burnt = @griddle.scrape_all()
@@ -174,6 +179,8 @@ pub fn Game.play(edit self, from: Patch) -> Turn {
   prove every patch: Patch {
     served.count_of(patch) == rules.served_from(old @griddle, from, @griddle.pieces, patch)
   }
+
+  proof rules.brings_the_end_nearer(old @griddle, from, @griddle)
 
   match player {
     :human => @human.served += served.size

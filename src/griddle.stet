@@ -113,6 +113,16 @@ spec fn dropped(lifted: [PieceId], from: Patch, patch: Patch, count: Int) -> [Pi
   if (from + count) % 8 == patch { earlier + [lifted[lifted.size - count]] } else { earlier }
 }
 
+// A patch gets one of the lifted pieces each time that the sowing comes round to it.
+pub proof fn dropped_pieces(lifted: [PieceId], from: Patch, patch: Patch, count: Int) {
+  require 0 <= count <= lifted.size
+
+  claim dropped(lifted, from, patch, count).size == (count + (from - patch + 8) % 8) / 8
+  claim every id in dropped(lifted, from, patch, count) { lifted.has(id) }
+
+  if count > 0 { dropped_pieces(lifted, from, patch, count - 1) }
+}
+
 spec fn same_browning(a: [Piece; piece_count], b: [Piece; piece_count]) -> Bool {
   every id: PieceId { a[id].front == b[id].front and a[id].back == b[id].back }
 }

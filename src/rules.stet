@@ -3,11 +3,11 @@
 part proofs/rules
 
 import ./griddle {
-  Griddle, PieceId, Stack, browned_below, copies, holds_finished, none_burnt, piece_count, sown,
-  steps_behind,
+  Griddle, PieceId, Stack, browned_below, copies, dropped_pieces, holds_finished, none_burnt,
+  piece_count, sown, steps_behind,
 }
 import ./piece { Piece }
-import ./ring { Patch }
+import ./ring { Patch, patch_count }
 
 pub type Pieces = [Piece; piece_count]
 
@@ -68,8 +68,29 @@ pub spec fn served_from(before: Griddle, from: Patch, pieces: Pieces, patch: Pat
   sown(before.stacks, from, patch).count(id => pieces[id].is_finished())
 }
 
-// How much more all the faces could brown before they're burnt. Every turn uses some of it up.
-pub spec fn browning_left(pieces: Pieces) -> Int {
+// Every turn makes this smaller. With no cold patch, that's because it browns something. Otherwise
+// it may only bring pieces nearer to a hot patch, since they can't pass one without dropping a
+// piece on it. A level of browning counts for more than all 32 pieces going 7 patches.
+pub spec fn turns_left(griddle: Griddle) -> Int {
+  browning = browning_left(griddle.pieces)
+  if not griddle.heats.has(0) { return browning }
+  hot = griddle.heats.find_where(heat => heat > 0) else return 0
+  browning * (32 * 7 + 1) + distance_left(griddle.stacks, hot)
+}
+
+// How many patches all the pieces could move in total, without any of them landing on `hot`.
+spec fn distance_left(stacks: [Stack; patch_count], hot: Patch) -> Int {
+  7 * stacks[hot].size
+    + 6 * stacks[(hot + 1) % 8].size
+    + 5 * stacks[(hot + 2) % 8].size
+    + 4 * stacks[(hot + 3) % 8].size
+    + 3 * stacks[(hot + 4) % 8].size
+    + 2 * stacks[(hot + 5) % 8].size
+    + stacks[(hot + 6) % 8].size
+}
+
+// How much more all the faces could brown before they're burnt.
+spec fn browning_left(pieces: Pieces) -> Int {
   claim 0 <= result <= 640
 
   range_list(0, piece_count).sum(id => levels_left(pieces[id]))

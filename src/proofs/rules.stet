@@ -1,19 +1,87 @@
 // Why a turn that follows the rules brings the end nearer, and keeps the count of burnt pieces.
 part of rules
 
-// Some patch has a piece on it, which isn't burnt yet, and that piece browns.
-pub proof fn cooking_uses_some_up(before: Griddle, from: Patch, pieces: Pieces) {
-  require cooked_once(before, from, pieces) and none_burnt(before) and before.stacks[from].size > 0
+// The next patch always gets a piece. If that one is cold, the first hot patch may get one. If it
+// doesn't, the lifted pieces have come nearer to it.
+pub proof fn brings_the_end_nearer(before: Griddle, from: Patch, after: Griddle) {
+  require cooked_once(before, from, after.pieces) and none_burnt(before)
+  require before.stacks[from].size > 0 and after.cooking_count() <= piece_count
+  require after.heats == before.heats and before.heats.any(heat => heat > 0)
+  require every patch: Patch {
+    after.stacks[patch].size <= sown(before.stacks, from, patch).size
+  }
+
+  claim turns_left(after) < turns_left(before)
+
+  if not before.heats.has(0) {
+    cooking_uses_some_up(before, from, after.pieces, (from + 1) % 8)
+  } else if before.heats.find_where(heat => heat > 0) is some(hot) {
+    distance_is_bounded(before, hot)
+    distance_is_bounded(after, hot)
+    if sown(before.stacks, from, hot).size > 0 {
+      cooking_uses_some_up(before, from, after.pieces, hot)
+    } else {
+      cooking_gives_none_back(before, from, after.pieces)
+      sowing_comes_nearer(before.stacks, from, after.stacks, hot)
+    }
+  }
+}
+
+pub proof fn turns_are_bounded(griddle: Griddle) {
+  require griddle.cooking_count() <= piece_count
+
+  claim 0 <= turns_left(griddle) <= if griddle.heats.has(0) { 144_224 } else { 640 }
+
+  if griddle.heats.find_where(heat => heat > 0) is some(hot) { distance_is_bounded(griddle, hot) }
+}
+
+proof fn distance_is_bounded(griddle: Griddle, hot: Patch) {
+  claim 0 <= distance_left(griddle.stacks, hot) <= 7 * griddle.cooking_count() by { cases hot }
+}
+
+proof fn sowing_comes_nearer(
+  before: [Stack; patch_count],
+  from: Patch,
+  after: [Stack; patch_count],
+  hot: Patch,
+) {
+  require before[from].size > 0 and sown(before, from, hot).size == 0
+  require every patch: Patch { after[patch].size <= sown(before, from, patch).size }
+
+  claim distance_left(after, hot) < distance_left(before, hot) by {
+    cases hot
+    cases from
+  }
+
+  count = before[from].size
+  prove every patch: Patch {
+    sown(before, from, patch).size
+      == (if patch == from { 0 } else { before[patch].size }) + (count + (from - patch + 8) % 8) / 8
+  } by {
+    dropped_pieces(before[from], from, patch, count)
+  }
+}
+
+proof fn cooking_gives_none_back(before: Griddle, from: Patch, pieces: Pieces) {
+  require cooked_once(before, from, pieces)
+
+  claim browning_left(pieces) <= browning_left(before.pieces)
+
+  prove every id: PieceId { levels_left(pieces[id]) <= levels_left(before.pieces[id]) }
+}
+
+// The bottom piece on a hot patch isn't burnt yet, and it browns.
+proof fn cooking_uses_some_up(before: Griddle, from: Patch, pieces: Pieces, hot: Patch) {
+  require cooked_once(before, from, pieces) and none_burnt(before)
+  require before.heats[hot] > 0 and sown(before.stacks, from, hot).size > 0
 
   claim browning_left(pieces) < browning_left(before.pieces)
 
   prove every id: PieceId { levels_left(pieces[id]) <= levels_left(before.pieces[id]) }
 
-  next: Patch = (from + 1) % 8
-  top = before.stacks[from][before.stacks[from].size - 1]
-  bottom = before.stacks[next].first() else top
-
-  // The next patch always gets a piece, so its bottom one is the one that's sure to brown.
+  dropped_pieces(before.stacks[from], from, hot, before.stacks[from].size)
+  bottom = sown(before.stacks, from, hot)[0]
+  prove copies(before.stacks, bottom) > 0
   prove levels_left(pieces[bottom]) < levels_left(before.pieces[bottom])
   ids = range_list(0, piece_count)
   sum_differs_at(
