@@ -46,6 +46,13 @@ pub fn Griddle.new(heats: [Heat; patch_count], pieces: [Piece; piece_count]) -> 
 
 // Gives both halves of the ring the chosen heats.
 pub fn Griddle.set_heats(edit self, chosen: Heats) {
+  claim every patch in 0..4 {
+    @heats[patch] == chosen.half[patch] and @heats[patch + 4] == chosen.half[patch]
+  }
+
+  claim @heats.any(heat => heat > 0)
+  claim @pieces == old @pieces and @stacks == old @stacks
+
   for patch in 0..patch_count { @heats[patch] = chosen.half[patch % patches_per_player] }
 }
 

@@ -18,6 +18,15 @@ pub Heats is FromText {
 }
 
 pub fn parse(text: Str) -> Heats? {
+  claim never panics
+  claim (result is not none)
+    == (text.size == 4
+      and text.bytes.all(digit => '0' <= digit <= '3')
+      and text.bytes.any(digit => digit != '0'))
+  claim if result is some(heats) {
+    every patch in 0..4 { heats.half[patch] == text[patch] - '0' }
+  }
+
   if text.size != patches_per_player { return none }
   var half: [Heat; patches_per_player] = [0; patches_per_player]
   for patch in 0..patches_per_player { half[patch] = try Heat.of(Int(text[patch]) - '0') }
