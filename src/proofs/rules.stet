@@ -17,7 +17,7 @@ pub proof fn brings_the_end_nearer(before: Griddle, from: Patch, after: Griddle)
     cooking_uses_some_up(before, from, after.pieces, (from + 1) % 8)
   } else if before.heats.find_where(heat => heat > 0) is some(hot) {
     distance_is_bounded(before, hot)
-    distance_is_bounded(after, hot)
+    distance_is_bounded(after, hot)  // However it has grown, one level of browning outweighs it.
     if sown(before.stacks, from, hot).size > 0 {
       cooking_uses_some_up(before, from, after.pieces, hot)
     } else {
@@ -48,10 +48,7 @@ proof fn sowing_comes_nearer(
   require before[from].size > 0 and sown(before, from, hot).size == 0
   require every patch: Patch { after[patch].size <= sown(before, from, patch).size }
 
-  claim distance_left(after, hot) < distance_left(before, hot) by {
-    cases hot
-    cases from
-  }
+  claim distance_left(after, hot) < distance_left(before, hot)
 
   count = before[from].size
   prove every patch: Patch {
