@@ -6,6 +6,7 @@ its pieces, and only those browned on both sides can be served.
     stet build
     tmp/main                                  # a random deal, against the medium computer
     tmp/main --level hard --deal 7 --second   # a chosen deal, with the computer moving first
+    tmp/main --deal 7 --heats 1023            # the same deal, with heats of your own
 
 The easy, medium and hard computers look 1, 4 and 12 turns ahead.
 
@@ -54,6 +55,19 @@ A player with nothing to lift passes. When the griddle is empty, the higher scor
 Type `1` to `4` to flip that stack, `try 1` to see what that would do, or `hint`, `board`, `help`
 or `quit`.
 
+## Choosing the heats
+
+A deal gives each half of the ring heats of 1, 1, 2 and 3, in some order. `--heats` sets them
+yourself, with four digits from 0 to 3. They're the heats of patches 1 to 4, and 5 to 8 get the
+same. The deal still gives the pieces, and the title gives the heats so that you can play it again:
+
+    Hash Browns on the Move (deal 7, medium, heats 1023)
+
+`3333` makes a quick, smoky game. `1023` leaves patches 2 and 6 cold. A cold patch has no `^` and
+browns nothing, but is otherwise like any other. `0000` is refused, since nothing would ever finish
+or burn, and the game couldn't end. Low heats make for long games, whose reviews can take a few
+seconds.
+
 ## Going over a game
 
 A hint looks at 12 turns of best play by both sides, at any level, and gives the *outlook* where
@@ -83,6 +97,12 @@ In every position:
 - No burnt piece is left on the griddle, and the points lost are as many as the pieces that burnt.
 - Whoever's turn it is has a stack to lift, until the griddle is empty.
 
+Of chosen heats:
+
+- A value is accepted just if it's four digits from 0 to 3, not all 0.
+- Setting them gives each patch exactly its digit, on both halves, and leaves the pieces and the
+  stacks as they were. No turn changes a heat. That `--heats` is passed on to these is only tested.
+
 Of every whole turn (the claims on `Game.play`, in the terms of src/rules.stet):
 
 - The mover lifts one of their own stacks. Its pieces are turned over, and no others. They land old
@@ -94,8 +114,9 @@ Of every whole turn (the claims on `Game.play`, in the terms of src/rules.stet):
   it up to the first that has none. It takes nothing else, and each one scores for the mover.
 - All the other pieces stay where they were or where they fell, in order.
 - The other player moves next, unless they have nothing to lift.
-- A turn can't crash, and every game ends within 640 turns, not counting any that are taken back.
-  That bound is loose: a usual game takes about 26.
+- A turn can't crash, and every game ends: within 640 turns, or 144,224 if a patch is cold, not
+  counting any that are taken back. Those bounds are loose: a usual game takes about 26, and one
+  with heats of 0001 about 160.
 
 Of the computer and your commands:
 
@@ -130,18 +151,20 @@ Apart from hints and reviews, the proofs stop at the game's state, and say nothi
 - The deal, who moves first, the options, the exit codes 0 and 2, and reading the commands that
   don't change the game.
 - That the program stays open after the verdict, and what it answers there.
-- That a review takes under a second. The slowest of 1,000 games took about a quarter of one.
-- Everything else that's printed, including the prompt, previews, the verdict, and the order in
-  which a harvest's patches are named.
+- That without `--heats`, a review takes under a second. The slowest of 1,000 games took about a
+  quarter of one.
+- Everything else that's printed, including the title, the prompt, previews, the verdict, and the
+  order in which a harvest's patches are named.
 
 Random whole games are also compared with a separate model of the rules, and the search with plain
 minimax. In other random games, every board is read back, every burn is checked against what the
 help says of `!`, and every answer to a move or a preview is checked line for line.
 Random mixes of moves, `undo` and `redo` are compared with fresh runs, and reviews with real hints.
+The model and the boards are also checked with each of the 255 settings of `--heats`.
 
 ## What's checked at run time
 
-- That a game starts with 32 pieces and none of them burnt.
+- That a game starts with 32 pieces, none of them burnt, and with a patch that isn't cold.
 - That a burnt piece isn't cooked again, when the board works out its marks.
 - That the computer isn't asked to move once the game is over, and no command is carried out once
   you've quit.
