@@ -9,8 +9,8 @@
 1. Pieces served, burnt and still cooking always add up to the starting number.
 2. Every piece keeps its own two levels of browning, and no turn ever makes it paler. Taking a move
    back returns to an earlier moment.
-3. Only a face touching the griddle cooks, and by the heat beneath it. With `--heats`, that's exactly
-   the heat chosen for its patch, for the whole game. Both halves of the ring have the same heats.
+3. Only a face touching the griddle cooks, and by the heat beneath it. With `--heats`, that's
+   exactly the heat chosen for its patch, all game long. Both halves have the same heats.
 4. Only a piece that's browned on both sides, and isn't burnt, is ever served.
 5. Nobody lifts a stack that isn't theirs. Besides a move, only `undo` and `redo` change the game.
 6. Whoever's turn it is has a move, and every game ends.

@@ -101,7 +101,7 @@ Of chosen heats:
 
 - A value is accepted just if it's four digits from 0 to 3, not all 0.
 - Setting them gives each patch exactly its digit, on both halves, and leaves the pieces and the
-  stacks as they were. No turn changes a heat. That `--heats` is passed on to these is only tested.
+  stacks as they were. No turn changes a heat. That the option reaches the game is only tested.
 
 Of every whole turn (the claims on `Game.play`, in the terms of src/rules.stet):
 
