@@ -99,11 +99,11 @@ In every position:
 
 Of chosen heats:
 
-- A value is accepted just if it's four digits from 0 to 3, not all 0.
+- Any four digits from 0 to 3 are accepted, except `0000`. Nothing else is.
 - Setting them gives each patch exactly its digit, on both halves, and leaves the pieces and the
   stacks as they were. No turn changes a heat. That the option reaches the game is only tested.
 
-Of every whole turn (the claims on `Game.play`, in the terms of src/rules.stet):
+Of every turn:
 
 - The mover lifts one of their own stacks. Its pieces are turned over, and no others. They land old
   top first, one on top of each following patch, lapping the ring if there are enough.
@@ -118,43 +118,46 @@ Of every whole turn (the claims on `Game.play`, in the terms of src/rules.stet):
   counting any that are taken back. Those bounds are loose: a usual game takes about 26, and one
   with heats of 0001 about 160.
 
-Of the computer and your commands:
+Of the computer:
 
-- For any depth that it's given, the search picks the move that trying every line would
-  (src/best_play.stet). A win ranks first, then a draw or a game that's still going, and then a
-  loss. Within each, it takes the largest lead, then the longest harvest, then the lowest patch.
-- It never passes up a sure win within that depth, and chooses a move that surely loses within it
-  only if every move does.
-- A line is read as a move just if it's a patch's number, by itself. Lifting one of your stacks
-  always changes the game. Besides that, only `undo`, `undo to N` and `redo` do, so a review never
-  does. After each command, it's your turn or the game is over.
-- The stack that you name is the one that's played. The computer then plays the search's choice for
-  its level, for as long as it has the move, and nothing else is played.
-- After any mix of moves, `undo` and `redo`, the game is exactly what a fresh run gives for the
-  moves that stand.
+- However many turns it looks ahead, it picks the move that trying every line of play would. A win
+  ranks first, then a draw or a game that's still going, and then a loss. Within each, it takes the
+  largest lead, then the longest harvest, then the lowest patch.
+- Within those turns, it never passes up a sure win, and chooses a move that surely loses only if
+  every move does.
+
+Of your commands:
+
+- A patch's number, alone on a line, is read as a move. Nothing else is.
+- Naming one of your stacks plays that stack. The computer then plays its choice for as long as it
+  has the move. After each command, it's your turn or the game is over.
+- Only a move, `undo`, `undo to N` and `redo` change the game. A review never does.
+- After any mix of those, the game is exactly what you'd get by starting again and playing only the
+  moves that you haven't taken back.
 - `undo` goes back to just before the move that it names. Moves taken back wait in their order, and
   `redo` plays the earliest, which is always legal. Playing a move yourself forgets those waiting,
   and nothing else does.
-- Until the game is over, a hint names the search's choice for 12 turns ahead, at any level, with
-  the outlook where those turns stop.
-- A review has a line for each move that stands, with its outlook. It names a better stack just if
-  one ranks strictly higher, and that's the stack and outlook of the hint that you'd have had. The
-  costliest move is the one that the rule in NOTES.md gives. Putting outlooks and those lines into
-  words is only tested.
-- No command makes the program loop forever. How long the computer thinks isn't proved.
+- Until the game is over, a hint finds the best move for 12 turns ahead, at any level, and the
+  outlook where those turns stop.
+- A review finds the outlook of each move that you haven't taken back. Whenever another stack ranks
+  higher, and only then, it finds the stack and outlook of the hint that you'd have had. It picks
+  the costliest move by the rule in NOTES.md.
+- Working out the answer to a command always comes to an end. How long it takes isn't proved.
 
 ## What's only tested
 
-Apart from hints and reviews, the proofs stop at the game's state, and say nothing about the text.
+The proofs cover the game's state, and what hints and reviews find. That the printed words say the
+same is only tested, as is the rest of this list.
 
 - That the levels look 1, 4 and 12 turns ahead.
 - The deal, who moves first, the options, the exit codes 0 and 2, and reading the commands that
   don't change the game.
+- That `quit` or the end of input stops the program.
 - That the program stays open after the verdict, and what it answers there.
 - That without `--heats`, a review takes under a second. The slowest of 1,000 games took about a
   quarter of one.
-- Everything else that's printed, including the title, the prompt, previews, the verdict, and the
-  order in which a harvest's patches are named.
+- Everything else that's printed, such as the title, the board, the prompt, previews, the verdict,
+  the wording of outlooks and reviews, and the order in which a harvest's patches are named.
 
 Random whole games are also compared with a separate model of the rules, and the search with plain
 minimax. In other random games, every board is read back, every burn is checked against what the
