@@ -1,6 +1,7 @@
 // Reads the options and the player's lines, and prints what the session answers.
 import cli
 import io
+import ./command { Command, parse }
 import ./computer { Skill }
 import ./deal { deal }
 import ./game { Game }
@@ -46,12 +47,7 @@ fn main() -> u8 {
   while kitchen.is_open() {
     print_lines(["", kitchen.prompt()])
     line = input.read_line() catch e { return io.report(2, "hashbrowns: {e}") }
-    command: session.Command = if line is some(bytes) {
-      session.parse(bytes.utf8_lossy())
-    } else {
-      :quit
-    }
-
+    command: Command = if line is some(bytes) { parse(bytes.utf8_lossy()) } else { :quit }
     print_lines(kitchen.respond(command))
   }
 

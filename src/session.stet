@@ -1,61 +1,13 @@
 // The conversation with the player: a line comes in, and lines go out.
 import ./best_play { best_rank, played }
 import ./board
+import ./command { Command }
 import ./computer { Skill }
 import ./game { Game, Move, Turn }
 import ./outlook { Outlook }
 import ./review
 import ./ring { Patch, patch_count }
 import ./story
-
-pub type Command =
-  | lift(Patch)
-  | preview(Patch)
-  | hint
-  | undo
-  | undo_to(Int?)  // It holds none if the word isn't a number.
-  | redo
-  | review
-  | board
-  | help
-  | quit
-  | unknown
-
-pub fn parse(line: Str) -> Command {
-  claim terminates
-
-  // A line is a move just if it's a patch's number, by itself.
-  claim every patch: Patch {
-    (result == :lift(patch))
-      == (line.lower_ascii().word_list() is [word] and parsed_int(word) == patch + 1)
-  }
-
-  // Only their own words are read as the other commands that change the game.
-  spec words = line.lower_ascii().word_list()
-  claim (result == :undo) == (words is ["undo"]) and (result == :redo) == (words is ["redo"])
-  claim (result is :undo_to(_)) == (words is ["undo", "to", _])
-  claim if result is :undo_to(number) { words is [_, _, word] and word.to_int() == number }
-
-  lowered = line.lower_ascii()
-  match lowered.words().list() {
-    ["hint"] => :hint
-    ["undo"] => :undo
-    ["undo", "to", word] => :undo_to(word.to_int())
-    ["redo"] => :redo
-    ["review"] => :review
-    ["board"] => :board
-    ["help" | "?"] => :help
-    ["quit" | "q"] => :quit
-    ["try", word] if parse_patch(word) is some(patch) => :preview(patch)
-    [word] if parse_patch(word) is some(patch) => :lift(patch)
-    else => :unknown
-  }
-}
-
-fn parse_patch(word: Str) -> Patch? {
-  number = try word.to_int()
-  if 1 <= number <= patch_count { number - 1 } else { none }
-}
 
 // Between calls, it's the human's turn unless the game is over.
 pub type Session {
@@ -316,10 +268,3 @@ fn report(turn: Turn, game: Game) -> List<Text> {
   if story.aftermath(turn, game) is some(line) { lines.extend(["", line]) }
   lines
 }
-
-expect parse("1") == :lift(0) and parse(" 8\t") == :lift(7) and parse("QUIT") == :quit
-expect parse("Try  2") == :preview(1)
-
-expect parse(
-  each("try", "try 9", "hint 1", "", "0", "9", "-1", "1 2", "1x", "99999999999999999999", "é")
-) == :unknown

@@ -1,4 +1,5 @@
 import random
+import ./command { parse }
 import ./deal { deal }
 
 test "following the hints beats the easy computer" {
@@ -115,12 +116,6 @@ test "the prompt leaves out a patch that's empty" {
   _ = session.respond(:lift(2))
   expect session.prompt() == "Your move (1, 2, 4):"
 }
-
-expect parse("q") == :quit and parse("?") == :help and parse(" Board ") == :board
-expect parse("Hint") == :hint
-expect parse(" Undo ") == :undo and parse("  UNDO  To  01 ") == :undo_to(1)
-expect parse("REDO ") == :redo and parse(" Review") == :review
-expect parse(each("redo 1", "undo 3", "undo to", "undo to 1 2", "undo from 1")) == :unknown
 
 // A fresh run of a deal, in which the words have been typed, one to a line.
 fn session_after(seed: Int, first: ring.Player, skill: Skill, typed: Str) -> Session {
