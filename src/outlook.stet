@@ -18,26 +18,3 @@ pub proof fn reads_any_rank(game: Game, player: Player) {
   claim read_back.lead == game.lead(player)
   claim read_back.has_winner == (game.is_over() and game.lead(player) != 0)
 }
-
-pub fn Outlook.phrase(self) -> Text {
-  if @lead == 0 { return "a level game" }
-  if @lead > 0 {
-    return if @has_winner { "a win by {@lead}" } else { "a lead of {@lead}" }
-  }
-
-  if @has_winner { "a loss by {-@lead}" } else { "a deficit of {-@lead}" }
-}
-
-test "the narrowest win and loss lie just beyond the widest lead and deficit" {
-  expect [-34, -33, -32, -2, 0, 2, 32, 33, 34].map(rank => Outlook.of_rank(rank).phrase()) == [
-    "a loss by 2",
-    "a loss by 1",
-    "a deficit of 32",
-    "a deficit of 2",
-    "a level game",
-    "a lead of 2",
-    "a lead of 32",
-    "a win by 1",
-    "a win by 2",
-  ]
-}

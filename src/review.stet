@@ -1,39 +1,19 @@
 // Goes over the human's moves, and sets each beside the hint that they could have had.
 import ./best_play { best_rank, played }
-import ./board { number }
 import ./computer { Skill }
 import ./game { Game, Move }
 import ./outlook { Outlook }
 import ./ring { Patch }
-import ./story
 
-data Choice { from: Patch, outlook: Outlook }
+pub data Choice { from: Patch, outlook: Outlook }
 
 // `better` is the hint's choice, if that ranks strictly higher than the move that was made.
-data Assessment { made: Choice, better: Choice? }
-
-pub fn lines(moves: [Move]) -> List<Text> {
-  claim result.size == moves.size + 1
-  claim every at in 0..moves.size { result[at] == "{at + 1}. {assess(moves[at]).sentences()}" }
-  claim if costliest(moves.map(move => assess(move))) is some(at) {
-    result[moves.size] == "Your costliest was move {at + 1}. Type undo to {at + 1} to try it again."
-  }
-
-  if moves.is_empty() { return [story.no_moves] }
-  assessments = moves.map(move => assess(move))
-  var text = List.filled_by(moves.size, at => "{at + 1}. {assessments[at].sentences()}")
-  text.push(match costliest(assessments) {
-    some(at) => "Your costliest was move {at + 1}. Type undo to {at + 1} to try it again."
-    none => "The head cook couldn't have done better."
-  })
-
-  text
-}
+pub data Assessment { made: Choice, better: Choice? }
 
 // The human's rank where 12 turns of best play stop, if the first of them lifts this stack.
 spec fn rank_after(game: Game, from: Patch) -> Int { best_rank(played(game, from), :human, 11) }
 
-fn assess(move: Move) -> Assessment {
+pub fn assess(move: Move) -> Assessment {
   spec own_rank = rank_after(move.before, move.from)
   claim result.made.from == move.from and result.made.outlook == Outlook.of_rank(own_rank)
 
@@ -65,12 +45,6 @@ fn assess(move: Move) -> Assessment {
   }
 }
 
-fn Assessment.sentences(self) -> Text {
-  made = "You flipped {number(@made.from)}, for {@made.outlook.phrase()}."
-  better = @better else return made
-  "{made} Stack {number(better.from)} was better, for {better.outlook.phrase()}."
-}
-
 // How far the move fell below the better one on the scale ahead, level, behind, and then how many
 // points it gave up. Those can be negative, as when a small loss is chosen over a large deficit.
 fn Assessment.cost(self) -> (Int, Int)? {
@@ -80,7 +54,7 @@ fn Assessment.cost(self) -> (Int, Int)? {
 }
 
 // The position of the costliest move, or none if no move had a better stack.
-fn costliest(assessments: [Assessment]) -> Int? {
+pub fn costliest(assessments: [Assessment]) -> Int? {
   claim (result is none) == every assessment in assessments { assessment.better is none }
   claim if result is some(at) { is_costliest(assessments, at) }
 

@@ -6,7 +6,7 @@ import ./computer { Skill }
 import ./game { Game, Move, Turn }
 import ./outlook { Outlook }
 import ./review
-import ./ring { Patch, patch_count }
+import ./ring { Patch }
 import ./story
 
 // Between calls, it's the human's turn unless the game is over.
@@ -68,17 +68,7 @@ pub fn start(take opening: Game, skill: Skill) -> (Session, List<Text>) {
 
 pub fn Session.is_open(self) -> Bool { not @has_quit }
 
-pub fn Session.prompt(self) -> Text {
-  claim terminates
-
-  if @game.is_over() { return "The game is over (review, undo or quit):" }
-  var choices = List<Text>()
-  for patch in 0..patch_count {
-    if @game.refusal(patch) is none { choices.push("{board.number(patch)}") }
-  }
-
-  "Your move ({choices.join(", ")}):"
-}
+pub fn Session.prompt(self) -> Text { story.prompt(@game) }
 
 pub fn Session.respond(edit self, command: Command) -> List<Text> {
   require @is_open()
@@ -131,44 +121,43 @@ pub fn Session.respond(edit self, command: Command) -> List<Text> {
     choice = computer.choose(old @game, 12)
     hope = Outlook.of_rank(best_rank(played(old @game, choice), :human, 11))
     result is [advice]
-      and advice == "The head cook would flip stack {choice + 1}, for {hope.phrase()}."
+      and advice == "The head cook would flip stack {choice + 1}, for {story.phrase(hope)}."
   }
 
   // A review is of the moves that stand.
-  claim if command is :review { result == review.lines(old @standing) }
+  claim if command is :review {
+    result == story.review((old @standing).map(move => review.assess(move)))
+  }
 
   match command {
-    :lift(_) | :preview(_) | :hint if @game.is_over() => ["There's nothing left to flip."]
+    :lift(_) | :preview(_) | :hint if @game.is_over() => [story.nothing_to_flip]
     :lift(from) => @lift(from)
     :preview(from) => preview(@game, from)
     :hint => [hint(@game)]
     :undo => if @standing.is_empty() { [story.no_moves] } else { @undo_to(@standing.size) }
     :undo_to(some(number)) if 1 <= number <= @standing.size => @undo_to(number)
-    :undo_to(_) => ["You haven't made that move."]
+    :undo_to(_) => [story.no_such_move]
     :redo => @redo()
-    :review => review.lines(@standing)
+    :review => story.review(@standing.map(move => review.assess(move)))
     :board => board.draw(@game)
-    :help => story.rules.lines().map(line => "{line}")
+    :help => [story.rules]
     :quit => {
       @has_quit = true
-      ["You leave the kitchen."]
+      [story.farewell]
     }
-    :unknown => [
-      "Type the number of one of your stacks, or try N, hint, board, help or quit.",
-      "To go over your moves, type review, undo, undo to N or redo.",
-    ]
+    :unknown => [story.reminder]
   }
 }
 
 fn Session.lift(edit self, from: Patch) -> List<Text> {
-  if @game.refusal(from) is some(refusal) { return [refusal_text(refusal, from)] }
+  if @game.refusal(from) is some(refusal) { return [story.refusal(refusal, from)] }
   @waiting.clear()
   @standing.push(Move { before: @game, from })
   play_with_replies(edit @game, from, @skill)
 }
 
 fn Session.redo(edit self) -> List<Text> {
-  if @waiting.is_empty() { return ["There's nothing to redo."] }
+  if @waiting.is_empty() { return [story.nothing_to_redo] }
   move = @waiting.remove(0)
   @standing.push(move)
   play_with_replies(edit @game, move.from, @skill)
@@ -180,42 +169,26 @@ fn Session.undo_to(edit self, number: Int) -> List<Text> {
 
   @game = @standing[number - 1].before
   @waiting = @standing.split_off(number - 1) + @waiting
-  var lines: List<Text> = ["Back to your move {number}.", ""]
-  lines.append(board.draw(@game))
-  lines
+  story.taken_back(number, @game)
 }
 
 fn preview(game: Game, from: Patch) -> List<Text> {
-  if game.refusal(from) is some(refusal) { return [refusal_text(refusal, from)] }
+  if game.refusal(from) is some(refusal) { return [story.refusal(refusal, from)] }
   var imagined = copy game
   turn = imagined.play(from)
-  var lines: List<Text> = ["Here's what would happen:"]
-  lines.append(report(turn, imagined))
-  lines.extend([
-    "",
-    "Nothing has moved yet. Type {board.number(from)} to play it, or board to look again.",
-  ])
-  lines
+  story.preview(turn, imagined)
 }
 
 fn hint(game: Game) -> Text {
   best = computer.best_candidate(game, Skill.hard.depth)
-  hope = Outlook.of_rank(best.rank)
-  "The head cook would flip stack {board.number(best.from)}, for {hope.phrase()}."
-}
-
-fn refusal_text(refusal: game.Refusal, from: Patch) -> Text {
-  match refusal {
-    :not_yours => "Patch {board.number(from)} is the computer's. Yours are 1 to 4."
-    :empty => "Patch {board.number(from)} is empty."
-  }
+  story.hint(best.from, Outlook.of_rank(best.rank))
 }
 
 fn play_with_replies(edit game: Game, from: Patch, skill: Skill) -> List<Text> {
   proved require game.refusal(from) is none
 
   turn = game.play(from)
-  var lines = report(turn, game)
+  var lines = story.report(turn, game)
   lines.append(computer_turns(edit game, skill))
   lines
 }
@@ -237,7 +210,7 @@ fn computer_turns(edit game: Game, skill: Skill) -> List<Text> {
 
     from = computer.choose(game, skill.depth)
     turn = game.play(from)
-    lines.append(report(turn, game))
+    lines.append(story.report(turn, game))
   }
 
   lines
@@ -258,13 +231,4 @@ spec fn after_replies(game: Game, depth: Int) -> Game {
 fn reply(game: Game, depth: Int) -> Patch? {
   if game.is_over() or game.mover == :human or depth < 1 { return none }
   computer.choose(game, depth)
-}
-
-fn report(turn: Turn, game: Game) -> List<Text> {
-  var lines: List<Text> = [""]
-  lines.append(story.turn_lines(turn))
-  lines.push("")
-  lines.append(board.draw(game))
-  if story.aftermath(turn, game) is some(line) { lines.extend(["", line]) }
-  lines
 }

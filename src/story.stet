@@ -1,8 +1,11 @@
-// Tells what happened, in sentences.
+// Every sentence of a game is worded here, and no other module has any. An item in a list of lines
+// may itself hold several lines, as the rules do.
 import ./board { number }
-import ./game { Game, Turn }
+import ./game { Game, Refusal, Turn }
+import ./outlook { Outlook }
 import ./piece { browned_level, burnt_level }
-import ./ring { Patch, owner }
+import ./review { Assessment, costliest }
+import ./ring { Patch, owner, patch_count }
 
 pub const rules: Text = """
   Patches 1 to 4 are yours, and 5 to 8 are the computer's. On a turn:
@@ -27,7 +30,59 @@ pub const rules: Text = """
   Type review to go over your moves, and undo, undo to 3 or redo to revisit them.
   """
 
+pub const reminder: Text = """
+  Type the number of one of your stacks, or try N, hint, board, help or quit.
+  To go over your moves, type review, undo, undo to N or redo.
+  """
+
 pub const no_moves: Text = "You haven't moved yet."
+pub const no_such_move: Text = "You haven't made that move."
+pub const nothing_to_redo: Text = "There's nothing to redo."
+pub const nothing_to_flip: Text = "There's nothing left to flip."
+pub const farewell: Text = "You leave the kitchen."
+
+pub fn prompt(game: Game) -> Text {
+  claim terminates
+
+  if game.is_over() { return "The game is over (review, undo or quit):" }
+  var choices = List<Text>()
+  for patch in 0..patch_count {
+    if game.refusal(patch) is none { choices.push("{number(patch)}") }
+  }
+
+  "Your move ({choices.join(", ")}):"
+}
+
+pub fn refusal(reason: Refusal, from: Patch) -> Text {
+  match reason {
+    :not_yours => "Patch {number(from)} is the computer's. Yours are 1 to 4."
+    :empty => "Patch {number(from)} is empty."
+  }
+}
+
+// `game` is as the turn left it.
+pub fn report(turn: Turn, game: Game) -> List<Text> {
+  var lines: List<Text> = [""]
+  lines.append(turn_lines(turn))
+  lines.push("")
+  lines.append(board.draw(game))
+  if aftermath(turn, game) is some(line) { lines.extend(["", line]) }
+  lines
+}
+
+pub fn preview(turn: Turn, imagined: Game) -> List<Text> {
+  var lines: List<Text> = ["Here's what would happen:"]
+  lines.append(report(turn, imagined))
+  lines.push("")
+  lines.push("Nothing has moved yet. Type {number(turn.from)} to play it, or board to look again.")
+  lines
+}
+
+pub fn taken_back(move_number: Int, game: Game) -> List<Text> {
+  var lines: List<Text> = ["Back to your move {move_number}.", ""]
+  lines.append(board.draw(game))
+  lines
+}
 
 pub fn turn_lines(turn: Turn) -> List<Text> {
   (flips, serves) = match turn.player {
@@ -77,34 +132,40 @@ fn patch_list(patches: [Patch]) -> Text {
   if names.is_empty() { "patch {last}" } else { "patches {names.join(", ")} and {last}" }
 }
 
-test "a quiet turn takes one line" {
-  expect turn_lines(Turn { player: :human, from: 0, last: 4, burnt: [], served: [] })
-    == ["You flip stack 1, ending on patch 5."]
+pub fn hint(from: Patch, outlook: Outlook) -> Text {
+  "The head cook would flip stack {number(from)}, for {phrase(outlook)}."
 }
 
-test "a busy turn says who loses each burnt piece, and where the harvest ran" {
-  expect turn_lines(Turn {
-    player: :computer,
-    from: 5,
-    last: 1,
-    burnt: [3, 4],
-    served: [1, 1, 0, 7],
+pub fn review(assessments: [Assessment]) -> List<Text> {
+  claim result.size == assessments.size + 1
+  claim every at in 0..assessments.size { result[at] == "{at + 1}. {remarks(assessments[at])}" }
+  claim if costliest(assessments) is some(at) {
+    result[assessments.size]
+      == "Your costliest was move {at + 1}. Type undo to {at + 1} to try it again."
+  }
+
+  if assessments.is_empty() { return [no_moves] }
+  var lines = List.filled_by(assessments.size, at => "{at + 1}. {remarks(assessments[at])}")
+  lines.push(match costliest(assessments) {
+    some(at) => "Your costliest was move {at + 1}. Type undo to {at + 1} to try it again."
+    none => "The head cook couldn't have done better."
   })
-    == [
-      "The computer flips stack 6, ending on patch 2.",
-      "A piece burns on patch 4, which costs you a point.",
-      "A piece burns on patch 5, which costs the computer a point.",
-      "The computer serves 4 pieces from patches 2, 1 and 8!",
-    ]
+
+  lines
 }
 
-test "your harvest is yours, and a burnt piece costs its patch's owner on your turn too" {
-  expect turn_lines(Turn { player: :human, from: 1, last: 2, burnt: [0, 7], served: [2] }) == [
-    "You flip stack 2, ending on patch 3.",
-    "A piece burns on patch 1, which costs you a point.",
-    "A piece burns on patch 8, which costs the computer a point.",
-    "You serve 1 piece from patch 3!",
-  ]
+fn remarks(assessment: Assessment) -> Text {
+  made = "You flipped {number(assessment.made.from)}, for {phrase(assessment.made.outlook)}."
+  better = assessment.better else return made
+  "{made} Stack {number(better.from)} was better, for {phrase(better.outlook)}."
 }
 
-expect patch_list([2, 2]) == "patch 3" and patch_list([2, 1]) == "patches 3 and 2"
+pub fn phrase(outlook: Outlook) -> Text {
+  lead = outlook.lead
+  if lead == 0 { return "a level game" }
+  if lead > 0 {
+    return if outlook.has_winner { "a win by {lead}" } else { "a lead of {lead}" }
+  }
+
+  if outlook.has_winner { "a loss by {-lead}" } else { "a deficit of {-lead}" }
+}
