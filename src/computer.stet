@@ -4,14 +4,38 @@ import ./best_play {
   best_below, best_move_keeps_sure_wins, best_rank, harvest_size, has_sure_win, is_better,
   no_move_beats, played,
 }
-import ./game { Game }
+import ./game { Game, Outcome }
 import ./ring { Patch, Player, patch_count }
+import ./specs/fresh_run { after_replies }
 
 // `depth` is how many turns it looks at, counting its own move and the opponent's.
 pub table Skill | depth: Int {
   easy          | 1
   medium        | 4
   hard          | 12
+}
+
+// Plays for the computer until it's the human's turn or the game is over.
+pub fn take_turns(edit game: Game, skill: Skill) -> List<Outcome> {
+  claim game.is_over() or game.mover == :human
+  claim game == after_replies(old game, skill.depth)
+
+  // The computer never takes the human's turn, or scores for them.
+  claim if (old game).mover == :human { game == old game }
+  claim game.human.served == (old game).human.served
+  claim game.turns_left() <= (old game).turns_left()
+
+  var outcomes = List<Outcome>()
+  while not game.is_over() and game.mover == :computer {
+    invariant after_replies(game, skill.depth) == after_replies(old game, skill.depth)
+    decreases game.turns_left()
+
+    from = choose(game, skill.depth)
+    turn = game.play(from)
+    outcomes.push(Outcome { turn, after: game })
+  }
+
+  outcomes
 }
 
 // The mover's best move. Of those that are equally good, it takes the longest harvest now.

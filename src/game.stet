@@ -48,6 +48,9 @@ spec fn none_paler(now: [Piece; piece_count], before: [Piece; piece_count]) -> B
 // What a move did. `burnt` and `served` have the patch that each piece came from.
 pub data Turn { player: Player, from: Patch, last: Patch, burnt: List<Patch>, served: List<Patch> }
 
+// A turn, with the game as it left it.
+pub data Outcome { turn: Turn, after: Game }
+
 // One of the human's moves, with the game as it stood before it.
 pub data Move { before: Game, from: Patch }
   where before.mover == :human and before.refusal(from) is none

@@ -4,12 +4,12 @@ import ./deal { deal }
 
 test "following the hints beats the easy computer" {
   var (session, _) = start(Game.new(deal(7), :human), :easy)
-  while not session.game.is_over() {
+  while not session.history.game.is_over() {
     advice = session.respond(:hint)[0].trim_prefix("The head cook would flip stack ")
     expect session.respond(parse(advice.cut(',').0))[1].starts_with("You flip")
   }
 
-  expect session.game.lead(:human) > 0
+  expect session.history.game.lead(:human) > 0
 }
 
 // Of the depths from 1 to 14, only 12 opens this deal with stack 3.
@@ -39,8 +39,8 @@ test "the prompt offers just the stacks that can be lifted, and only lifting one
   (skill, depth) = if is_easy { (Skill.easy, 1) } else { (Skill.medium, 4) }
   var (session, _) = start(Game.new(deal(seed), first), skill)
   var rng = random.stream(seed, 1)
-  while not session.game.is_over() {
-    before = copy session.game
+  while not session.history.game.is_over() {
+    before = copy session.history.game
     stacks = [1, 2, 3, 4].filter(number => before.griddle.stacks[number - 1].size > 0)
     expect session.prompt() == "Your move ({stacks.map(number => "{number}").join(", ")}):"
 
@@ -48,7 +48,7 @@ test "the prompt offers just the stacks that can be lifted, and only lifting one
     commands: List<Command> = [:lift(patch), :lift(patch), :preview(patch), :board, :help, :unknown]
     command = commands[rng.below(commands.size)]
     _ = session.respond(command)
-    expect session.game == expected_after(before, command, depth)
+    expect session.history.game == expected_after(before, command, depth)
   }
 
   expect session.is_open() and session.prompt() == "The game is over (review, undo or quit):"
@@ -91,7 +91,7 @@ test "every answer in a game tells what happened, and shows the board as it then
   var (session, opening) = start(game, :easy)
   dealt = board.draw(game)
   expect opening == dealt + easy_replies_told(edit game)
-  while not session.game.is_over() {
+  while not session.history.game.is_over() {
     expect session.respond(:board) == board.draw(game)
 
     from: Patch = rng.below(8)
@@ -130,9 +130,9 @@ test "undo takes back your move with its replies, but never the computer's openi
   first = each(ring.Player.all)
   var session = session_after(99, first, :medium, "1 2 4 3")
   for (line, number, kept) in [("undo", 4, "1 2 4"), ("undo to 2", 2, "1"), ("undo", 1, "")] {
-    earlier = session_after(99, first, :medium, kept).game
+    earlier = session_after(99, first, :medium, kept).history.game
     expect session.answer(line) == "Back to your move {number}.\n\n{board.draw(earlier).join("\n")}"
-    expect session.game == earlier
+    expect session.history.game == earlier
   }
 
   expect session.answer("undo") == "You haven't moved yet."
@@ -170,7 +170,7 @@ test "after any mix of moves, undo and redo, the game is a fresh run of the move
   var standing = List<Text>(), waiting = List<Text>()
   for _ in 0..40 {
     var fresh = session_after(seed, first, skill, standing.join(" "))
-    expect session.game == fresh.game and session.prompt() == fresh.prompt()
+    expect session.history.game == fresh.history.game and session.prompt() == fresh.prompt()
 
     match rng.below(10) {
       0 | 1 => {
@@ -220,9 +220,9 @@ test "a review agrees with the hint before each move of a random game" {
   seed = each(0..3)
   var session = session_after(seed, each(ring.Player.all), Skill.all[seed], "")
   var rng = random.stream(seed, 1), moves = List<(Text, Text)>()
-  while not session.game.is_over() {
+  while not session.history.game.is_over() {
     from: Patch = rng.below(4)
-    if session.game.refusal(from) is not none { continue }
+    if session.history.game.refusal(from) is not none { continue }
     moves.push(
       ("{from + 1}", session.answer("hint").trim_prefix("The head cook would flip stack "))
     )
@@ -249,11 +249,12 @@ test "once the game is over there's nothing to flip, until undo resumes it" {
   }
 
   expect session.answer("9").starts_with("Type the number of one of your stacks")
-  expect session.respond(:board) == board.draw(ended.game) and session.answer("help") == story.rules
+  expect session.respond(:board) == board.draw(ended.history.game)
+    and session.answer("help") == story.rules
   expect session == ended
 
   expect session.answer("undo").starts_with("Back to your move 16.")
-  expect session.game == session_after(99, :human, :medium, all_but_last).game
+  expect session.history.game == session_after(99, :human, :medium, all_but_last).history.game
   expect session.prompt() == "Your move (4):"
   expect session.answer("redo").ends_with("The griddle is empty. The computer wins, 2 to 0.")
   expect session == ended

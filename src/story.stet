@@ -1,7 +1,7 @@
 // Every sentence of a game is worded here, and no other module has any. An item in a list of lines
 // may itself hold several lines, as the rules do.
 import ./board { number }
-import ./game { Game, Refusal, Turn }
+import ./game { Game, Outcome, Refusal, Turn }
 import ./outlook { Outlook }
 import ./piece { browned_level, burnt_level }
 import ./review { Assessment, costliest }
@@ -60,21 +60,24 @@ pub fn refusal(reason: Refusal, from: Patch) -> Text {
   }
 }
 
-// `game` is as the turn left it.
-pub fn report(turn: Turn, game: Game) -> List<Text> {
-  var lines: List<Text> = [""]
-  lines.append(turn_lines(turn))
-  lines.push("")
-  lines.append(board.draw(game))
-  if aftermath(turn, game) is some(line) { lines.extend(["", line]) }
+pub fn report(outcomes: [Outcome]) -> List<Text> {
+  var lines = List<Text>()
+  for outcome in outcomes {
+    lines.push("")
+    lines.append(turn_lines(outcome.turn))
+    lines.push("")
+    lines.append(board.draw(outcome.after))
+    if aftermath(outcome.turn, outcome.after) is some(line) { lines.extend(["", line]) }
+  }
+
   lines
 }
 
-pub fn preview(turn: Turn, imagined: Game) -> List<Text> {
+pub fn preview(imagined: Outcome) -> List<Text> {
+  stack = number(imagined.turn.from)
   var lines: List<Text> = ["Here's what would happen:"]
-  lines.append(report(turn, imagined))
-  lines.push("")
-  lines.push("Nothing has moved yet. Type {number(turn.from)} to play it, or board to look again.")
+  lines.append(report([imagined]))
+  lines.extend(["", "Nothing has moved yet. Type {stack} to play it, or board to look again."])
   lines
 }
 
