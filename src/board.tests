@@ -2,6 +2,7 @@ import random
 import ./deal { deal }
 import ./griddle { piece_count }
 import ./heats
+import ./moves { play_legal, random_move }
 import ./piece { Piece }
 
 test "the board shows stacks from the bottom up, with their heat and marks" {
@@ -14,7 +15,7 @@ test "the board shows stacks from the bottom up, with their heat and marks" {
   pieces[17] = Piece { front: 2, back: 2 }  // It's served.
   pieces[28] = Piece { back: 9 }            // It burns.
   var game = Game.new(Griddle.new([1, 2, 3, 1, 1, 2, 3, 1], pieces), :human)
-  if game.refusal(0) is none { _ = game.play(0) }
+  _ = play_legal(edit game, 0)
 
   expect draw(game).join("\n") == """
       Computer: 0 served - 1 burnt = -1
@@ -81,8 +82,7 @@ fn expected_stack(griddle: Griddle, patch: Patch) -> List<Text> {
 fn check_boards_of_random_game(dealt: Griddle, seed: Int) {
   var game = Game.new(dealt, :human), rng = random.stream(seed, 1)
   while not game.is_over() {
-    from: Patch = rng.below(8)
-    if game.refusal(from) is not none { continue }
+    from = random_move(game, edit rng)
     lines = draw(game)
     for patch in 0..8 {
       expect read_stack(lines, patch) == expected_stack(game.griddle, patch)
@@ -90,7 +90,7 @@ fn check_boards_of_random_game(dealt: Griddle, seed: Int) {
 
     // The faces that will land downward, in the order that they fall.
     falling = game.griddle.stacks[from].reversed().map(id => game.griddle.pieces[id].up())
-    turn = game.play(from)
+    turn = play_legal(edit game, from)
     for patch in 0..8 {
       will_burn = if patch != from and read_stack(lines, patch).first() is some(bottom) {
         bottom.ends_with("!")
@@ -107,7 +107,7 @@ test "all through a game, every piece is shown, and pieces burn just as the help
   check_boards_of_random_game(deal(seed), seed)
 }
 
-test "so they do with any heats that can be chosen" {
+test "with any heats that can be chosen, every piece is shown, and pieces burn as the help says" {
   setting = each(1..256)
   var griddle = deal(setting)
   griddle.set_heats(heats.parse(setting.to_radix(4, 4)) else panic("the heats are refused"))

@@ -1,21 +1,12 @@
 import random
 import ./deal { deal }
 import ./griddle { Griddle, piece_count }
+import ./moves { legal_moves, play_legal, random_move }
 import ./piece { Piece }
 
-fn legal_moves(game: Game) -> List<Patch> {
-  var moves = List<Patch>()
-  for from in 0..8 {
-    if game.refusal(from) is none { moves.push(from) }
-  }
-
-  moves
-}
-
 fn after(game: Game, from: Patch) -> Game {
-  if game.refusal(from) is not none { panic("the move isn't legal") }
   var next = copy game
-  _ = next.play(from)
+  _ = play_legal(edit next, from)
   next
 }
 
@@ -67,8 +58,7 @@ test "it chooses as plain minimax does, all through the endings of random games"
         for depth in 1..=4 { expect choose(game, depth) == plain_choice(game, depth) }
       }
 
-      moves = legal_moves(game)
-      game = after(game, moves[rng.below(moves.size)])
+      game = after(game, random_move(game, edit rng))
     }
   }
 }

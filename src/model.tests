@@ -3,7 +3,8 @@ import random
 import ./deal { deal }
 import ./game { Game }
 import ./heats
-import ./ring { Patch }
+import ./moves { legal_moves, play_legal, random_move }
+import ./ring
 
 data Faces { up: Int, down: Int }
 
@@ -70,16 +71,13 @@ fn play_beside_model(seed: Int, first: ring.Player, typed: Str? = none) -> Int {
   expect observe(game) == model
 
   var turns = 0, passes = 0
-  while rng.choice(model.moves()) is some(choice) {
+  while not model.moves().is_empty() {
     expect not game.is_over()
-    for patch in 0..8 {
-      expect (game.refusal(patch) is none) == model.moves().has(patch)
-    }
+    expect legal_moves(game) == model.moves()
 
     before = copy model
-    from: Patch = choice
-    if game.refusal(from) is not none { panic("the model's move isn't legal") }
-    turn = game.play(from)
+    from = random_move(game, edit rng)
+    turn = play_legal(edit game, from)
     model.play(from)
     if game.is_over() { model.mover = observe(game).mover }  // It's nobody's turn.
     expect observe(game) == model

@@ -1,6 +1,7 @@
 import random
 import ./command { parse }
 import ./deal { deal }
+import ./moves { play_legal, random_move }
 
 test "following the hints beats the easy computer" {
   var (session, _) = start(Game.new(deal(7), :human), :easy)
@@ -56,8 +57,7 @@ test "the prompt offers just the stacks that can be lifted, and only lifting one
 
 // Makes a move, and returns what should be said: what it did, the board after it, and any pass.
 fn told(edit game: Game, from: Patch) -> List<Text> {
-  if game.refusal(from) is not none { panic("the move isn't legal") }
-  turn = game.play(from)
+  turn = play_legal(edit game, from)
   var lines: List<Text> = [""]
   lines.append(story.turn_lines(turn))
   lines.push("")
@@ -221,8 +221,7 @@ test "a review agrees with the hint before each move of a random game" {
   var session = session_after(seed, each(ring.Player.all), Skill.all[seed], "")
   var rng = random.stream(seed, 1), moves = List<(Text, Text)>()
   while not session.history.game.is_over() {
-    from: Patch = rng.below(4)
-    if session.history.game.refusal(from) is not none { continue }
+    from = random_move(session.history.game, edit rng)
     moves.push(
       ("{from + 1}", session.answer("hint").trim_prefix("The head cook would flip stack "))
     )
