@@ -3,8 +3,32 @@ import server/scenarios { becomes_true, run_command, start_command }
 
 fn with_tool(scene: fn()) { scenarios.run(main, autostart: false, scene) }
 
-// Enough lines to finish any game, since one in every four is a move.
-fn whole_game() -> Text { "1\n2\n3\n4\n".repeat(300) }
+// Enough lines to finish any game with no cold patch. Such a game is proved to end within 640
+// turns, and each round of four lines plays at least one.
+fn whole_game() -> Text { "1\n2\n3\n4\n".repeat(640) }
+
+// Types the lines, which are separated by commas, and returns all that's printed.
+fn transcript(arguments: Str, typed: Str) -> Text {
+  run = run_command(arguments, input: typed.replace(",", "\n") + "\n")
+  expect run.exit_code == 0 and run.stdout.ends_with("\nYou leave the kitchen.\n")
+  run.stdout
+}
+
+// What's said about hints, reviews and going over moves, without the rules, the boards, the prompts
+// or the reports of turns.
+fn commentary(output: Str) -> Text {
+  starts = ["You haven't", "There's", "Back to", "To go", "The head", "Your cost", "The griddle"]
+  output.lines()
+    .filter(line => line.contains(". You flipped ") or starts.any(start => line.starts_with(start)))
+    .join("\n")
+}
+
+// What the first preview shows, and all that's printed after it.
+fn cut_preview(output: Str) -> (Str, Str) {
+  (_, some(rest)) = output.cut_text("Here's what would happen:\n") else panic("no preview")
+  (shown, some(later)) = rest.cut_text("Nothing has moved yet.") else panic("it doesn't end")
+  (shown, later)
+}
 
 // The last number on the last line that begins with the name.
 fn final_score(output: Str, name: Str) -> Int {
@@ -26,7 +50,7 @@ test "it answers each line as it arrives, and ends when the input does" with sce
 
 test "a line that isn't a move is explained, and costs no turn" with scenarios {
   with_tool(() => {
-    output = run_command("--deal 7", input: "5\n\npancake\n3\r\n3\nquit\n4\n").stdout
+    output = transcript("--deal 7", "5,,pancake,3\r,3,quit,4")
     expect output.contains("Patch 5 is the computer's. Yours are 1 to 4.\n")
     expect output.count("Type the number of one of your stacks") == 2
     expect output.contains("Patch 3 is empty.\n")
@@ -85,13 +109,10 @@ test "the level sets how far the computer looks, and is medium unless it's given
   })
 }
 
-// Types the words, one to a line. Returns the stacks that the computer flipped, and any hints.
-fn choices(arguments: Str, typed: Str) -> Text {
-  run = run_command(arguments, input: typed.replace(" ", "\n") + "\n")
-  expect run.exit_code == 0
-
+// The stacks that the computer flipped, and any hints.
+fn choices(output: Str) -> Text {
   var chosen = List<Text>()
-  for line in run.stdout.lines() {
+  for line in output.lines() {
     if line.strip_prefix("The computer flips stack ") is some(rest) { chosen.push(rest[..1]) }
     if line.strip_prefix("The head cook would flip stack ") is some(rest) {
       chosen.push("hint {rest}")
@@ -103,27 +124,32 @@ fn choices(arguments: Str, typed: Str) -> Text {
 
 test "a sure win comes before a larger lead" with scenarios {
   with_tool(() => {
-    expect choices("--deal 288", "1 4 1 2 3 1 4 2 hint")
+    expect choices(transcript("--deal 288", "1,4,1,2,3,1,4,2,hint"))
       == "6 6 5 7 6 8 6 7 hint 4, for a win by 2."
-    expect choices("--deal 1543 --level hard --second", "1 3 2 3 1 4") == "5 6 7 6 5 7 7"
+    expect choices(transcript("--deal 1543 --level hard --second", "1,3,2,3,1,4"))
+      == "5 6 7 6 5 7 7"
   })
 }
 
 test "a sure loss comes after any game that's still going" with scenarios {
   with_tool(() => {
-    expect choices("--deal 1576 --level hard", "2 1 3 2 1 3 2 1 3 hint")
+    expect choices(transcript("--deal 1576 --level hard", "2,1,3,2,1,3,2,1,3,hint"))
       == "6 8 5 8 6 7 8 hint 2, for a deficit of 2."
-    expect choices("--deal 2540 --level easy", "1 1 1 3 4 2 1 2 3 4 3 2 4")
+    expect choices(transcript("--deal 2540 --level easy", "1,1,1,3,4,2,1,2,3,4,3,2,4"))
       == "5 8 7 5 5 8 7 8 6 5 7 6 7 8"
   })
 }
 
 test "hints weigh games that have ended against those that haven't" with scenarios {
   with_tool(() => {
-    expect choices("--deal 406", "1 2 1 1 1 2 hint") == "8 5 7 6 7 8 hint 3, for a win by 2."
-    expect choices("--deal 262", "1 4 3 2 3 hint") == "6 8 7 5 5 hint 2, for a deficit of 8."
-    expect choices("--deal 317", "1 4 3 2 4 1 hint") == "5 5 7 5 6 7 hint 3, for a loss by 4."
-    expect choices("--deal 476", "help 2 1 2 3 4 4 hint") == "5 7 8 5 6 5 hint 3, for a win by 6."
+    expect choices(transcript("--deal 406", "1,2,1,1,1,2,hint"))
+      == "8 5 7 6 7 8 hint 3, for a win by 2."
+    expect choices(transcript("--deal 262", "1,4,3,2,3,hint"))
+      == "6 8 7 5 5 hint 2, for a deficit of 8."
+    expect choices(transcript("--deal 317", "1,4,3,2,4,1,hint"))
+      == "5 5 7 5 6 7 hint 3, for a loss by 4."
+    expect choices(transcript("--deal 476", "help,2,1,2,3,4,4,hint"))
+      == "5 7 8 5 6 5 hint 3, for a win by 6."
   })
 }
 
@@ -188,17 +214,16 @@ test "--help describes the heats" with scenarios {
 
 test "a preview shows just what the move then does" with scenarios {
   with_tool(() => {
-    output = run_command("--deal 7", input: "try 5\ntry 2\n2\n").stdout
+    output = transcript("--deal 7", "try 5,try 2,2")
     expect output.contains("Patch 5 is the computer's.")
-    (_, some(rest)) = output.cut_text("Here's what would happen:\n") else panic("no preview")
-    (shown, some(played)) = rest.cut_text("Nothing has moved yet.") else panic("it doesn't end")
+    (shown, played) = cut_preview(output)
     expect shown.starts_with("\nYou flip stack 2") and played.contains(shown)
   })
 }
 
 test "the rules and the board are shown at the start, and again on request" with scenarios {
   with_tool(() => {
-    output = run_command("--deal 7", input: "help\nboard\n").stdout
+    output = transcript("--deal 7", "help,board")
     expect output.count(story.rules) == 2 and output.count("Still cooking: 32") == 2
     expect output.contains("reaches 10 is burnt") and output.contains("both faces are at 2 or more")
   })
@@ -212,7 +237,7 @@ test "the rules say which burns the board can't show, at the start and in help" 
     mark. Use try to see every burn that your move would cause.
     """
   with_tool(() => {
-    expect run_command("--deal 476", input: "help\n").stdout.count("\n\n{paragraph}\n\n") == 2
+    expect transcript("--deal 476", "help").count("\n\n{paragraph}\n\n") == 2
   })
 }
 
@@ -227,28 +252,16 @@ test "the help and an unknown line both name the commands for going over moves" 
     To go over your moves, type review, undo, undo to N or redo.
     """
   with_tool(() => {
-    output = run_command("--deal 7", input: "help\nundo 3\n").stdout
+    output = transcript("--deal 7", "help,undo 3")
     expect output.count("\n\n{paragraph}\n\n") == 2 and output.count(":\n{reminder}\n\n") == 1
   })
-}
-
-// Types the lines, which are separated by commas. Returns what's said about hints, reviews and
-// going over moves, without the rules, the boards, the prompts or the reports of turns.
-fn commentary(arguments: Str, typed: Str) -> Text {
-  run = run_command(arguments, input: typed.replace(",", "\n") + "\n")
-  expect run.exit_code == 0 and run.stdout.ends_with("\nYou leave the kitchen.\n")
-
-  starts = ["You haven't", "There's", "Back to", "To go", "The head", "Your cost", "The griddle"]
-  run.stdout.lines()
-    .filter(line => line.contains(". You flipped ") or starts.any(start => line.starts_with(start)))
-    .join("\n")
 }
 
 test "with no moves, there's nothing to undo, redo or review" with scenarios {
   typed = "undo,review,redo,undo to 1,1,undo 1,undo to,undo to 0,undo to 2,"
     + "undo to x,  UNDO  To  01 ,undo,review,help"
   with_tool(() => {
-    expect commentary("--deal 7 --second", typed) == """
+    expect commentary(transcript("--deal 7 --second", typed)) == """
       You haven't moved yet.
       You haven't moved yet.
       There's nothing to redo.
@@ -266,10 +279,9 @@ test "with no moves, there's nothing to undo, redo or review" with scenarios {
 }
 
 test "moves taken back wait in their order, through other commands" with scenarios {
-  typed =
-    "1,1,4,1,undo,undo to 2,review,hint,try 2,6,x,board,redo,Redo," + "undo,redo,redo,redo,review"
+  typed = "1,1,4,1,undo,undo to 2,review,hint,try 2,6,x,board,redo,Redo,undo,redo,redo,redo,review"
   with_tool(() => {
-    expect commentary("--deal 99", typed) == """
+    expect commentary(transcript("--deal 99", typed)) == """
       Back to your move 4.
       Back to your move 2.
       1. You flipped 1, for a deficit of 1. Stack 2 was better, for a level game.
@@ -290,7 +302,7 @@ test "moves taken back wait in their order, through other commands" with scenari
 test "a move of your own forgets the moves that wait" with scenarios {
   typed = "1,1,4,undo to 1,1,redo,1,4,undo to 2,2,redo,review"
   with_tool(() => {
-    expect commentary("--deal 39", typed) == """
+    expect commentary(transcript("--deal 39", typed)) == """
       Back to your move 1.
       There's nothing to redo.
       Back to your move 2.
@@ -306,7 +318,7 @@ test "a lost game can be reviewed, taken back and played out again" with scenari
   typed = "1,1,4,1,2,1,4,3,1,2,1,3,2,1,3,4,1,7,try 2,hint,9,board,redo,review,"
     + "undo,undo,hint,redo,redo,quit"
   with_tool(() => {
-    expect commentary("--deal 99", typed) == """
+    expect commentary(transcript("--deal 99", typed)) == """
       The griddle is empty. The computer wins, 2 to 0.
       There's nothing left to flip.
       There's nothing left to flip.
@@ -342,7 +354,7 @@ test "a lost game can be reviewed, taken back and played out again" with scenari
 test "a draw is a level game, and the earliest of equal costs is costliest" with scenarios {
   typed = "1,1,1,2,4,1,3,1,1,2,4,3,1,4,review"
   with_tool(() => {
-    expect commentary("--deal 254 --level hard", typed) == """
+    expect commentary(transcript("--deal 254 --level hard", typed)) == """
       The griddle is empty. It's a draw, at 3 each.
       1. You flipped 1, for a deficit of 1. Stack 3 was better, for a level game.
       2. You flipped 1, for a deficit of 1.
@@ -366,7 +378,7 @@ test "a draw is a level game, and the earliest of equal costs is costliest" with
 test "a game that followed the best ranks has no costliest move" with scenarios {
   typed = "2,4,1,3,1,1,3,2,4,3,1,4,2,3,4,review,undo to 15,hint,review"
   with_tool(() => {
-    expect commentary("--deal 52 --level easy --second", typed) == """
+    expect commentary(transcript("--deal 52 --level easy --second", typed)) == """
       The griddle is empty. You win, 2 to 0!
       1. You flipped 2, for a deficit of 1.
       2. You flipped 4, for a deficit of 1.
@@ -408,7 +420,7 @@ test "a game that followed the best ranks has no costliest move" with scenarios 
 test "a loss ranks below a larger deficit, and that can be the costliest move" with scenarios {
   typed = "1,1,3,4,1,2,4,3,1,1,2,4,3,4,review"
   with_tool(() => {
-    expect commentary("--deal 686 --level hard", typed) == """
+    expect commentary(transcript("--deal 686 --level hard", typed)) == """
       The griddle is empty. The computer wins, 3 to 1.
       1. You flipped 1, for a level game.
       2. You flipped 1, for a level game.
@@ -432,7 +444,7 @@ test "a loss ranks below a larger deficit, and that can be the costliest move" w
 test "the costliest move can be tried again, and the review follows the new game" with scenarios {
   typed = "1,4,1,1,2,2,3,1,2,4,1,3,2,4,review,undo to 5,hint,3,1,4,2,1,2,4,3,1,4,review,q"
   with_tool(() => {
-    expect commentary("--deal 117", typed) == """
+    expect commentary(transcript("--deal 117", typed)) == """
       The griddle is empty. It's a draw, at 5 each.
       1. You flipped 1, for a deficit of 1. Stack 4 was better, for a level game.
       2. You flipped 4, for a level game.
@@ -500,9 +512,8 @@ test "the board, previews, hints and the computer go by the chosen heats" with s
       Still cooking: 30
     """
   with_tool(() => {
-    output = run_command("--deal 7 --heats 1023", input: "try 1\n1\nhint\n3\n").stdout
-    (_, some(rest)) = output.cut_text("Here's what would happen:\n") else panic("no preview")
-    (shown, some(played)) = rest.cut_text("Nothing has moved yet.") else panic("it doesn't end")
+    output = transcript("--deal 7 --heats 1023", "try 1,1,hint,3")
+    (shown, played) = cut_preview(output)
     expect shown.starts_with("\nYou flip stack 1") and played.contains(shown)
     expect played.contains("The head cook would flip stack 1, for a deficit of 1.\n")
     expect played.ends_with("\n{last_turn}\n\nYour move (1, 2, 4):\nYou leave the kitchen.\n")
@@ -512,7 +523,7 @@ test "the board, previews, hints and the computer go by the chosen heats" with s
 test "with every burner high, the game is quick and smoky" with scenarios {
   typed = "2,4,2,3,2,1,4,3,review"
   with_tool(() => {
-    expect commentary("--deal 12 --level hard --second --heats 3333", typed) == """
+    expect commentary(transcript("--deal 12 --level hard --second --heats 3333", typed)) == """
       The griddle is empty. The computer wins, -2 to -4.
       1. You flipped 2, for a level game.
       2. You flipped 4, for a level game. Stack 2 was better, for a lead of 1.
@@ -539,7 +550,7 @@ test "choosing the deal's own heats changes only the title" with scenarios {
 test "undo, redo and review go by the chosen heats" with scenarios {
   typed = "1,2,1,2,2,undo to 3,hint,redo,redo,review"
   with_tool(() => {
-    expect commentary("--deal 31 --level easy --second --heats 0212", typed) == """
+    expect commentary(transcript("--deal 31 --level easy --second --heats 0212", typed)) == """
       Back to your move 3.
       The head cook would flip stack 2, for a deficit of 1.
       1. You flipped 1, for a deficit of 2. Stack 2 was better, for a level game.
@@ -554,7 +565,7 @@ test "undo, redo and review go by the chosen heats" with scenarios {
 test "a game with cold patches is played out and reviewed" with scenarios {
   typed = "1,1,1,1,2,1,3,4,3,1,1,1,1,4,2,1,2,2,1,3,4,1,2,review"
   with_tool(() => {
-    expect commentary("--deal 5 --heats 2030", typed) == """
+    expect commentary(transcript("--deal 5 --heats 2030", typed)) == """
       The griddle is empty. You win, 6 to 2!
       1. You flipped 1, for a level game.
       2. You flipped 1, for a level game.

@@ -6,10 +6,13 @@ expect_text() {
   grep -qF -- "$1" out || { echo "expected '$1', but the output ended with:"; tail -n 5 out; exit 1; }
 }
 
+# Enough lines to finish any game with no cold patch: a round of four for each of its 640 turns.
+whole_game() { yes "$(printf '1\n2\n3\n4')" | head -n $((4 * 640)); }
+
 # Whole games at every level, from both seats. It stays open afterward, so the input has to end.
 for level in easy medium hard; do
   for seat in "" --second; do
-    yes "$(printf '1\n2\n3\n4')" | head -n 2560 | "$PROGRAM" --level $level --deal 7 $seat > out
+    whole_game | "$PROGRAM" --level $level --deal 7 $seat > out
     expect_text 'The griddle is empty.'
   done
 done
@@ -21,7 +24,7 @@ printf '%s\n' 2 2 2 2 2 4 3 3 4 2 1 1 3 2 3 1 4 2 review > typed
 expect_text '18. You flipped 2, for '
 
 # One low burner makes the longest games. They still end, and can be reviewed.
-{ yes "$(printf '1\n2\n3\n4')" | head -n 2560; echo review; } > typed
+{ whole_game; echo review; } > typed
 "$PROGRAM" --level hard --deal 7 --heats 0001 < typed > out
 expect_text 'The griddle is empty.'
 expect_text '50. You flipped '
