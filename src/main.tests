@@ -14,6 +14,14 @@ pub fn transcript(arguments: Str, typed: Str) -> Text {
   run.stdout
 }
 
+// Every sentence and prompt, without the boards, and with the rules cut short.
+pub fn dialogue(output: Str) -> Text {
+  output.replace(story.rules, "(the rules)")
+    .lines()
+    .filter(line => line != "" and not line.starts_with("  "))
+    .join("\n")
+}
+
 // What's said about hints, reviews and going over moves, without the rules, the boards, the prompts
 // or the reports of turns.
 pub fn commentary(output: Str) -> Text {

@@ -1,6 +1,6 @@
 // Games with --heats.
 import server/scenarios { run_command }
-import ../main { commentary, cut_preview, transcript, with_tool }
+import ../main { commentary, cut_preview, dialogue, transcript, with_tool }
 
 test "--help describes the heats" with scenarios {
   with_tool(() => {
@@ -134,6 +134,39 @@ test "a game with cold patches is played out and reviewed" with scenarios {
       22. You flipped 1, for a win by 4.
       23. You flipped 2, for a win by 4.
       Your costliest was move 17. Type undo to 17 to try it again.
+      """
+  })
+}
+
+test "a game with one low burner has hints, undo, redo and a review" with scenarios {
+  typed = "4,hint,1,2,undo,redo,review"
+  with_tool(() => {
+    expect dialogue(transcript("--deal 3 --level easy --heats 0001", typed)) == """
+      Hash Browns on the Move (deal 3, easy, heats 0001)
+      (the rules)
+      Your move (1, 2, 3, 4):
+      You flip stack 4, ending on patch 8.
+      The computer flips stack 5, ending on patch 2.
+      Your move (1, 2, 3):
+      The head cook would flip stack 2, for a lead of 1.
+      Your move (1, 2, 3):
+      You flip stack 1, ending on patch 6.
+      The computer flips stack 5, ending on patch 6.
+      Your move (2, 3, 4):
+      You flip stack 2, ending on patch 8.
+      The computer flips stack 5, ending on patch 6.
+      Your move (3, 4):
+      Back to your move 3.
+      Your move (2, 3, 4):
+      You flip stack 2, ending on patch 8.
+      The computer flips stack 5, ending on patch 6.
+      Your move (3, 4):
+      1. You flipped 4, for a deficit of 1. Stack 1 was better, for a level game.
+      2. You flipped 1, for a level game. Stack 2 was better, for a lead of 1.
+      3. You flipped 2, for a deficit of 1. Stack 4 was better, for a level game.
+      Your costliest was move 1. Type undo to 1 to try it again.
+      Your move (3, 4):
+      You leave the kitchen.
       """
   })
 }

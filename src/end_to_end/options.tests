@@ -51,11 +51,15 @@ test "the level sets how far the computer looks, and is medium unless it's given
   })
 }
 
-test "a wrong option is refused" with scenarios {
+test "a wrong option gets only an error, which says what was wrong" with scenarios {
   with_tool(() => {
-    for arguments in ["--level chef", "--deal x", "extra"] {
+    for (arguments, name) in [
+      ("--level chef", "--level"),
+      ("--deal x", "--deal"),
+      ("extra", "operands"),
+    ] {
       run = run_command(arguments)
-      expect run.exit_code == 2 and run.stdout == "" and run.stderr != ""
+      expect run.exit_code == 2 and run.stdout == "" and run.stderr.contains(name)
     }
   })
 }

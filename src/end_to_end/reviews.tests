@@ -133,3 +133,20 @@ test "the costliest move can be tried again, and the review follows the new game
       """
   })
 }
+
+test "the costliest move needn't be the one that made a loss certain" with scenarios {
+  typed = "1,4,3,2,3,4,review,undo to 2,hint"
+  with_tool(() => {
+    expect commentary(transcript("--deal 356", typed)) == """
+      1. You flipped 1, for a deficit of 2. Stack 3 was better, for a deficit of 1.
+      2. You flipped 4, for a deficit of 3. Stack 1 was better, for a deficit of 1.
+      3. You flipped 3, for a deficit of 3.
+      4. You flipped 2, for a deficit of 2.
+      5. You flipped 3, for a deficit of 5. Stack 1 was better, for a deficit of 3.
+      6. You flipped 4, for a loss by 2. Stack 1 was better, for a deficit of 9.
+      Your costliest was move 2. Type undo to 2 to try it again.
+      Back to your move 2.
+      The head cook would flip stack 1, for a deficit of 1.
+      """
+  })
+}
