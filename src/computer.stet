@@ -1,10 +1,11 @@
 // Chooses a move by looking ahead. It plays to win, and then for the lead in points, so it both
 // hunts for harvests and steers pieces to burn on the other half.
 import ./best_play {
-  best_below, best_move_keeps_sure_wins, best_rank, harvest_size, has_sure_win, is_better,
+  best_below, best_move_keeps_sure_wins, best_outlook, harvest_size, has_sure_win, is_better,
   no_move_beats, played,
 }
 import ./game { Game, Outcome }
+import ./outlook { Outlook, highest, lowest }
 import ./ring { Patch, Player, patch_count }
 import ./specs/fresh_run { after_replies }
 
@@ -63,23 +64,23 @@ pub fn choose(game: Game, depth: Int) -> Patch {
   from
 }
 
-// A move, the mover's rank where best play stops after it, and how many pieces it serves.
-pub data Candidate { from: Patch, rank: Int, harvest: Int }
+// A move, the mover's outlook where best play stops after it, and how many pieces it serves.
+pub data Candidate { from: Patch, outlook: Outlook, harvest: Int }
 
 fn Candidate.beats(self, other: Candidate) -> Bool {
-  (@rank, @harvest) > (other.rank, other.harvest)
+  (@outlook, @harvest) > (other.outlook, other.harvest)
 }
 
 pub fn candidate(game: Game, from: Patch, depth: Int) -> Candidate {
   proved require game.refusal(from) is none and depth >= 1
 
   claim result.from == from and result.harvest == harvest_size(game, from)
-  claim result.rank == best_rank(played(game, from), game.mover, depth - 1)
+  claim result.outlook == best_outlook(played(game, from), game.mover, depth - 1)
 
   var next = copy game
   turn = next.play(from)
-  rank = outlook(next, game.mover, depth - 1, Int.min_value(), Int.max_value())
-  Candidate { from, rank, harvest: turn.served.size }
+  outlook = search(next, game.mover, depth - 1, lowest, highest)
+  Candidate { from, outlook, harvest: turn.served.size }
 }
 
 pub fn best_candidate(game: Game, depth: Int) -> Candidate {
@@ -87,7 +88,7 @@ pub fn best_candidate(game: Game, depth: Int) -> Candidate {
 
   claim never panics except ["deep recursion"]
   claim game.refusal(result.from) is none
-  claim result.rank == best_rank(played(game, result.from), game.mover, depth - 1)
+  claim result.outlook == best_outlook(played(game, result.from), game.mover, depth - 1)
   claim every other: Patch {
     if other != result.from and game.refusal(other) is none {
       is_better(game, depth, result.from, other)
@@ -99,7 +100,7 @@ pub fn best_candidate(game: Game, depth: Int) -> Candidate {
     invariant if best is some(leader) {
       leader.from < from
         and game.refusal(leader.from) is none
-        and leader.rank == best_rank(played(game, leader.from), game.mover, depth - 1)
+        and leader.outlook == best_outlook(played(game, leader.from), game.mover, depth - 1)
         and leader.harvest == harvest_size(game, leader.from)
     }
 
@@ -119,17 +120,17 @@ pub fn best_candidate(game: Game, depth: Int) -> Candidate {
   best else panic("the mover always has a stack")
 }
 
-// The player's rank after `depth` more turns of best play by both sides, by alpha-beta search. The
-// answer is exact if it lies between `at_least` and `at_most`, and otherwise only says which side
-// of them it's on. A pass gives one side two turns running, so the sides can't just alternate.
-fn outlook(game: Game, player: Player, depth: Int, at_least: Int, at_most: Int) -> Int {
+// The player's outlook after `depth` more turns of best play by both sides, by alpha-beta search.
+// The answer is exact if it lies between `at_least` and `at_most`, and otherwise only says which
+// side of them it's on. A pass gives one side two turns running, so the sides can't just alternate.
+fn search(game: Game, player: Player, depth: Int, at_least: Outlook, at_most: Outlook) -> Outlook {
   proved require depth >= 0 and at_least < at_most
 
   claim min(max(result, at_least), at_most)
-    == min(max(best_rank(game, player, depth), at_least), at_most)
+    == min(max(best_outlook(game, player, depth), at_least), at_most)
   decreases game.turns_left()
 
-  if depth == 0 or game.is_over() { return game.rank(player) }
+  if depth == 0 or game.is_over() { return Outlook.of(game, player) }
 
   var low = at_least, high = at_most
   for from in 0..patch_count {
@@ -142,20 +143,20 @@ fn outlook(game: Game, player: Player, depth: Int, at_least: Int, at_most: Int) 
     if game.refusal(from) is not none { continue }
     var next = copy game
     _ = next.play(from)
-    rank = outlook(next, player, depth - 1, low, high)
-    spec exact = best_rank(played(game, from), player, depth - 1)
+    outlook = search(next, player, depth - 1, low, high)
+    spec exact = best_outlook(played(game, from), player, depth - 1)
 
     // The answer is only wrong where it's outside the window, and so can't affect the choice.
-    prove min(max(rank, low), high) == min(max(exact, low), high)
+    prove min(max(outlook, low), high) == min(max(exact, low), high)
     prove if game.mover == player {
-      exact <= best_rank(game, player, depth)
+      exact <= best_outlook(game, player, depth)
     } else {
-      exact >= best_rank(game, player, depth)
+      exact >= best_outlook(game, player, depth)
     } by {
       no_move_beats(game, player, depth, from, patch_count)
     }
 
-    if game.mover == player { low = max(low, rank) } else { high = min(high, rank) }
+    if game.mover == player { low = max(low, outlook) } else { high = min(high, outlook) }
     if low >= high { break }
   }
 

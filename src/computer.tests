@@ -11,19 +11,19 @@ fn after(game: Game, from: Patch) -> Game {
 }
 
 // Whether the player has won (1), lost (-1) or neither (0), and then their lead.
-fn standing(game: Game, player: Player) -> (Int, Int) {
+fn plain_outlook(game: Game, player: Player) -> (Int, Int) {
   lead = game.lead(player)
   (if game.is_over() { lead.sign() } else { 0 }, lead)
 }
 
 // Looks at every line of play, with no pruning.
 fn minimax(game: Game, player: Player, depth: Int) -> (Int, Int) {
-  if depth == 0 or game.is_over() { return standing(game, player) }
+  if depth == 0 or game.is_over() { return plain_outlook(game, player) }
   ends = legal_moves(game).map(from => minimax(after(game, from), player, depth - 1))
   (if game.mover == player { ends.max() } else { ends.min() }) else panic("there's no move")
 }
 
-// The move that the rules call for: the best standing, then the most served, then the lowest patch.
+// The move that the rules call for: the best outlook, then the most served, then the lowest patch.
 fn plain_choice(game: Game, depth: Int) -> Patch? {
   legal_moves(game).max_by(from => {
     next = after(game, from)

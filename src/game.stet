@@ -87,13 +87,6 @@ pub fn Game.lead(self, player: Player) -> Int {
   @tally(player).score() - @tally(player.opponent()).score()
 }
 
-// How good it is for the player if a line of play stops here. Higher is better. No lead is more
-// than `piece_count`, so adding that many puts the narrowest win above any game that's still going.
-pub fn Game.rank(self, player: Player) -> Int {
-  lead = @lead(player)
-  if @is_over() { lead + lead.sign() * piece_count } else { lead }
-}
-
 pub type Refusal = not_yours | empty
 
 // Why the mover can't lift from this patch, or none if they can.

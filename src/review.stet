@@ -1,5 +1,5 @@
 // Goes over the human's moves, and sets each beside the hint that they could have had.
-import ./best_play { best_rank, played }
+import ./best_play { best_outlook, played }
 import ./computer { Skill }
 import ./game { Game, Move }
 import ./outlook { Outlook }
@@ -10,38 +10,40 @@ pub data Choice { from: Patch, outlook: Outlook }
 // `better` is the hint's choice, if that ranks strictly higher than the move that was made.
 pub data Assessment { made: Choice, better: Choice? }
 
-// The human's rank where 12 turns of best play stop, if the first of them lifts this stack.
-spec fn rank_after(game: Game, from: Patch) -> Int { best_rank(played(game, from), :human, 11) }
+// The human's outlook where 12 turns of best play stop, if the first of them lifts this stack.
+spec fn outlook_after(game: Game, from: Patch) -> Outlook {
+  best_outlook(played(game, from), :human, 11)
+}
 
 pub fn assess(move: Move) -> Assessment {
-  spec own_rank = rank_after(move.before, move.from)
-  claim result.made.from == move.from and result.made.outlook == Outlook.of_rank(own_rank)
+  spec own_outlook = outlook_after(move.before, move.from)
+  claim result.made.from == move.from and result.made.outlook == own_outlook
 
   // A better stack is the one that the hint would have named, with the hint's outlook.
   claim if result.better is some(better) {
     better.from == computer.choose(move.before, 12)
-      and better.outlook == Outlook.of_rank(rank_after(move.before, better.from))
-      and rank_after(move.before, better.from) > own_rank
+      and better.outlook == outlook_after(move.before, better.from)
+      and outlook_after(move.before, better.from) > own_outlook
   }
 
   // It never lets a move pass if any other would have ranked higher.
   claim if result.better is none {
     every other: Patch {
-      if move.before.refusal(other) is none { rank_after(move.before, other) <= own_rank }
+      if move.before.refusal(other) is none { outlook_after(move.before, other) <= own_outlook }
     }
   }
 
   best = computer.best_candidate(move.before, Skill.hard.depth)
-  rank = if best.from == move.from {
-    best.rank
+  outlook = if best.from == move.from {
+    best.outlook
   } else {
-    computer.candidate(move.before, move.from, Skill.hard.depth).rank
+    computer.candidate(move.before, move.from, Skill.hard.depth).outlook
   }
 
-  hinted = Choice { from: best.from, outlook: Outlook.of_rank(best.rank) }
+  hinted = Choice { from: best.from, outlook: best.outlook }
   Assessment {
-    made: Choice { from: move.from, outlook: Outlook.of_rank(rank) },
-    better: if best.rank > rank { hinted } else { none },
+    made: Choice { from: move.from, outlook: outlook },
+    better: if best.outlook > outlook { hinted } else { none },
   }
 }
 

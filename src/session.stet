@@ -1,11 +1,10 @@
 // The conversation with the player: a command comes in, and lines go out.
-import ./best_play { best_rank, played }
+import ./best_play { best_outlook, played }
 import ./board
 import ./command { Command }
 import ./computer { Skill }
 import ./game { Game, Outcome }
 import ./history { History }
-import ./outlook { Outlook }
 import ./review
 import ./ring { Patch }
 import ./specs/commands { is_obeyed }
@@ -45,9 +44,9 @@ pub fn Session.respond(edit self, command: Command) -> List<Text> {
   // A hint names the search's choice for 12 turns, at any level, and where those turns stop.
   claim if command is :hint and not (old @history.game).is_over() {
     choice = computer.choose(old @history.game, 12)
-    hope = Outlook.of_rank(best_rank(played(old @history.game, choice), :human, 11))
+    outlook = best_outlook(played(old @history.game, choice), :human, 11)
     result is [advice]
-      and advice == "The head cook would flip stack {choice + 1}, for {story.phrase(hope)}."
+      and advice == "The head cook would flip stack {choice + 1}, for {story.phrase(outlook)}."
   }
 
   // A review is of the moves that stand.
@@ -101,5 +100,5 @@ fn preview(game: Game, from: Patch) -> List<Text> {
 
 fn hint(game: Game) -> Text {
   best = computer.best_candidate(game, Skill.hard.depth)
-  story.hint(best.from, Outlook.of_rank(best.rank))
+  story.hint(best.from, best.outlook)
 }

@@ -231,11 +231,11 @@ test "a review agrees with the hint before each move of a random game" {
   lines = session.respond(:review)
   expect lines.size == moves.size + 1
   for at, (stack, hint) in moves {
-    (hinted, some(hope)) = hint.cut(',') else panic("the hint has no outlook")
+    (hinted, some(outlook)) = hint.cut(',') else panic("the hint has no outlook")
     start = "{at + 1}. You flipped {stack},"
-    if lines[at] == "{start}{hope}" { continue }
-    expect stack != hinted and lines[at].starts_with(start) and lines[at].count(hope) == 1
-    expect lines[at].ends_with(". Stack {hinted} was better,{hope}")
+    if lines[at] == "{start}{outlook}" { continue }
+    expect stack != hinted and lines[at].starts_with(start) and lines[at].count(outlook) == 1
+    expect lines[at].ends_with(". Stack {hinted} was better,{outlook}")
   }
 }
 

@@ -2,7 +2,7 @@
 // may itself hold several lines, as the rules do.
 import ./board { number }
 import ./game { Game, Outcome, Refusal, Turn }
-import ./outlook { Outlook }
+import ./outlook { Outlook, loss, win }
 import ./piece { browned_level, burnt_level }
 import ./review { Assessment, costliest }
 import ./ring { Patch, owner, patch_count }
@@ -164,11 +164,9 @@ fn remarks(assessment: Assessment) -> Text {
 }
 
 pub fn phrase(outlook: Outlook) -> Text {
-  lead = outlook.lead
-  if lead == 0 { return "a level game" }
-  if lead > 0 {
-    return if outlook.has_winner { "a win by {lead}" } else { "a lead of {lead}" }
-  }
-
-  if outlook.has_winner { "a loss by {-lead}" } else { "a deficit of {-lead}" }
+  if outlook.ending == win { return "a win by {outlook.lead}" }
+  if outlook.ending == loss { return "a loss by {-outlook.lead}" }
+  if outlook.lead > 0 { return "a lead of {outlook.lead}" }
+  if outlook.lead < 0 { return "a deficit of {-outlook.lead}" }
+  "a level game"
 }

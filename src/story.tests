@@ -1,3 +1,5 @@
+import ./outlook { no_winner }
+
 test "a quiet turn takes one line" {
   expect turn_lines(Turn { player: :human, from: 0, last: 4, burnt: [], served: [] })
     == ["You flip stack 1, ending on patch 5."]
@@ -31,7 +33,18 @@ test "your harvest is yours, and a burnt piece costs its patch's owner on your t
 expect patch_list([2, 2]) == "patch 3" and patch_list([2, 1]) == "patches 3 and 2"
 
 test "the narrowest win and loss lie just beyond the widest lead and deficit" {
-  expect [-34, -33, -32, -2, 0, 2, 32, 33, 34].map(rank => phrase(Outlook.of_rank(rank))) == [
+  outlooks = [
+    (win, 2),
+    (win, 1),
+    (no_winner, 32),
+    (no_winner, 2),
+    (no_winner, 0),
+    (no_winner, -2),
+    (no_winner, -32),
+    (loss, -1),
+    (loss, -2),
+  ].map(((ending, lead)) => Outlook { ending, lead })
+  expect outlooks.sorted().map(phrase) == [
     "a loss by 2",
     "a loss by 1",
     "a deficit of 32",
