@@ -64,6 +64,19 @@ pub fn choose(game: Game, depth: Int) -> Patch {
   from
 }
 
+// A hint is the hard computer's choice, at any level.
+pub const hint_depth = Skill.hard.depth
+
+// The stack and the outlook that a hint gives. A review asks for them here too.
+pub fn hint(game: Game) -> Candidate {
+  require not game.is_over()
+
+  claim result.from == choose(game, 12)
+  claim result.outlook == best_outlook(played(game, result.from), game.mover, 11)
+
+  best_candidate(game, hint_depth)
+}
+
 // A move, the mover's outlook where best play stops after it, and how many pieces it serves.
 pub data Candidate { from: Patch, outlook: Outlook, harvest: Int }
 
@@ -83,7 +96,7 @@ pub fn candidate(game: Game, from: Patch, depth: Int) -> Candidate {
   Candidate { from, outlook, harvest: turn.served.size }
 }
 
-pub fn best_candidate(game: Game, depth: Int) -> Candidate {
+fn best_candidate(game: Game, depth: Int) -> Candidate {
   require not game.is_over() and depth >= 1
 
   claim never panics except ["deep recursion"]

@@ -1,14 +1,12 @@
 // Goes over the human's moves, and sets each beside the hint that they could have had.
 import ./best_play { best_outlook, played }
-import ./computer { Skill }
+import ./computer { Candidate, hint_depth }
 import ./game { Game, Move }
 import ./outlook { Outlook }
 import ./ring { Patch }
 
-pub data Choice { from: Patch, outlook: Outlook }
-
 // `better` is the hint's choice, if that ranks strictly higher than the move that was made.
-pub data Assessment { made: Choice, better: Choice? }
+pub data Assessment { made: Candidate, better: Candidate? }
 
 // The human's outlook where 12 turns of best play stop, if the first of them lifts this stack.
 spec fn outlook_after(game: Game, from: Patch) -> Outlook {
@@ -33,18 +31,10 @@ pub fn assess(move: Move) -> Assessment {
     }
   }
 
-  best = computer.best_candidate(move.before, Skill.hard.depth)
-  outlook = if best.from == move.from {
-    best.outlook
-  } else {
-    computer.candidate(move.before, move.from, Skill.hard.depth).outlook
-  }
-
-  hinted = Choice { from: best.from, outlook: best.outlook }
-  Assessment {
-    made: Choice { from: move.from, outlook: outlook },
-    better: if best.outlook > outlook { hinted } else { none },
-  }
+  hinted = computer.hint(move.before)
+  if hinted.from == move.from { return Assessment { made: hinted, better: none } }
+  made = computer.candidate(move.before, move.from, hint_depth)
+  Assessment { made, better: if hinted.outlook > made.outlook { hinted } else { none } }
 }
 
 // How far the move fell below the better one on the scale ahead, level, behind, and then how many

@@ -7,8 +7,8 @@ fn loss_by(points: Int) -> Outlook { Outlook { ending: loss, lead: -points } }
 // Each pair has the outlook of a move and that of the hint.
 fn costliest_move(outlooks: [(Outlook, Outlook)]) -> Int? {
   assessments = outlooks.map(((made, hinted)) => Assessment {
-    made: Choice { from: 0, outlook: made },
-    better: if hinted > made { Choice { from: 1, outlook: hinted } } else { none },
+    made: Candidate { from: 0, outlook: made, harvest: 0 },
+    better: if hinted > made { Candidate { from: 1, outlook: hinted, harvest: 0 } } else { none },
   })
 
   costliest(assessments).map(at => at + 1)

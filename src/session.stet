@@ -1,5 +1,4 @@
 // The conversation with the player: a command comes in, and lines go out.
-import ./best_play { best_outlook, played }
 import ./board
 import ./command { Command }
 import ./computer { Skill }
@@ -41,24 +40,20 @@ pub fn Session.respond(edit self, command: Command) -> List<Text> {
   claim first_position(@history.standing, @history.game)
     == first_position(old @history.standing, old @history.game)
 
-  // A hint names the search's choice for 12 turns, at any level, and where those turns stop.
-  claim if command is :hint and not (old @history.game).is_over() {
-    choice = computer.choose(old @history.game, 12)
-    outlook = best_outlook(played(old @history.game, choice), :human, 11)
-    result is [advice]
-      and advice == "The head cook would flip stack {choice + 1}, for {story.phrase(outlook)}."
+  // A hint is for the game as it stands, and a review is of the moves that stand.
+  claim if command is :hint and not @history.game.is_over() {
+    result == [story.hint(computer.hint(@history.game))]
   }
 
-  // A review is of the moves that stand.
   claim if command is :review {
-    result == story.review((old @history.standing).map(move => review.assess(move)))
+    result == story.review(@history.standing.map(move => review.assess(move)))
   }
 
   match command {
     :lift(_) | :preview(_) | :hint if @history.game.is_over() => [story.nothing_to_flip]
     :lift(from) => @lift(from)
     :preview(from) => preview(@history.game, from)
-    :hint => [hint(@history.game)]
+    :hint => [story.hint(computer.hint(@history.game))]
     :undo if @history.standing.is_empty() => [story.no_moves]
     :undo => @undo_to(@history.standing.size)
     :undo_to(some(number)) => @undo_to(number)
@@ -96,9 +91,4 @@ fn preview(game: Game, from: Patch) -> List<Text> {
   var imagined = copy game
   turn = imagined.play(from)
   story.preview(Outcome { turn, after: imagined })
-}
-
-fn hint(game: Game) -> Text {
-  best = computer.best_candidate(game, Skill.hard.depth)
-  story.hint(best.from, best.outlook)
 }

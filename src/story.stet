@@ -1,6 +1,7 @@
 // Every sentence of a game is worded here, and no other module has any. An item in a list of lines
 // may itself hold several lines, as the rules do.
 import ./board { number }
+import ./computer { Candidate }
 import ./game { Game, Outcome, Refusal, Turn }
 import ./outlook { Outlook, loss, win }
 import ./piece { browned_level, burnt_level }
@@ -135,8 +136,10 @@ fn patch_list(patches: [Patch]) -> Text {
   if names.is_empty() { "patch {last}" } else { "patches {names.join(", ")} and {last}" }
 }
 
-pub fn hint(from: Patch, outlook: Outlook) -> Text {
-  "The head cook would flip stack {number(from)}, for {phrase(outlook)}."
+pub fn hint(best: Candidate) -> Text {
+  claim result == "The head cook would flip stack {best.from + 1}, for {phrase(best.outlook)}."
+
+  "The head cook would flip stack {number(best.from)}, for {phrase(best.outlook)}."
 }
 
 pub fn review(assessments: [Assessment]) -> List<Text> {
