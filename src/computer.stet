@@ -1,12 +1,12 @@
 // Chooses a move by looking ahead. It plays to win, and then for the lead in points, so it both
 // hunts for harvests and steers pieces to burn on the other half.
-import ./best_play {
-  best_below, best_move_keeps_sure_wins, best_outlook, harvest_size, has_sure_win, is_better,
-  no_move_beats, played,
-}
 import ./game { Game, Outcome }
 import ./outlook { Outlook, highest, lowest }
 import ./ring { Patch, Player, patch_count }
+import ./specs/best_play {
+  best_below, best_move_keeps_sure_wins, best_outlook, harvest_size, has_sure_win, is_better,
+  no_move_beats, played,
+}
 import ./specs/fresh_run { after_replies }
 
 // `depth` is how many turns it looks at, counting its own move and the opponent's.

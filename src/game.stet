@@ -1,8 +1,7 @@
 // Turns and scores.
-import ./griddle { Griddle, PieceId, copies, is_harvested, none_burnt, piece_count }
-import ./piece { Piece }
+import ./griddle { Griddle, PieceId, piece_count }
 import ./ring { Patch, Player, owner, patch_count }
-import ./rules
+import ./specs/rules { copies, is_harvested, none_burnt }
 
 pub data Tally { served: Size = 0, burnt: Size = 0 }
 
@@ -26,7 +25,7 @@ pub type Game {
   // The points lost are just the pieces that are burnt, so none of those is counted as served.
   claim @human.burnt + @computer.burnt == rules.burnt_count(@griddle.pieces)
   // No face of any piece ever gets paler.
-  claim every method { none_paler(@griddle.pieces, (old self).griddle.pieces) }
+  claim every method { rules.none_paler(@griddle.pieces, (old self).griddle.pieces) }
   // Every game ends, since each change uses up some of what's left.
   claim every method { self == old self or @turns_left() < (old self).turns_left() }
 
@@ -37,12 +36,6 @@ pub spec fn Game.turns_left(self) -> Int {
   proof rules.turns_are_bounded(@griddle)
 
   rules.turns_left(@griddle)
-}
-
-spec fn none_paler(now: [Piece; piece_count], before: [Piece; piece_count]) -> Bool {
-  every id in 0..piece_count {
-    now[id].front >= before[id].front and now[id].back >= before[id].back
-  }
 }
 
 // What a move did. `burnt` and `served` have the patch that each piece came from.

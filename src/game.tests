@@ -1,5 +1,5 @@
 import ./moves { play_legal }
-import ./piece { Heat }
+import ./piece { Heat, Piece }
 
 fn raw_game(heats: [Heat; patch_count], first: Player) -> Game {
   Game.new(Griddle.new(heats, [Piece {}; piece_count]), first)

@@ -1,7 +1,12 @@
-// The stacks on the griddle, and the things that can happen to them in a turn.
+// The stacks on the griddle, and the things that can happen to them in a turn. The terms in their
+// claims are defined in specs/rules.stet.
 import ./heats { Heats }
 import ./piece { Heat, Piece }
 import ./ring { Patch, ahead, patch_count, patches_per_player }
+import ./specs/rules {
+  browned_below, copies, dropped, holds_finished, is_harvested, none_burnt, only_bottom_touches,
+  only_bottoms_burnt, same_browning, sown, steps_behind, touches,
+}
 
 pub const starting_height = 4
 pub const piece_count = patch_count * starting_height
@@ -20,10 +25,6 @@ pub type Griddle {
 }
   // No piece is in two places.
   claim every id: PieceId { copies(@stacks, id) <= 1 }
-
-pub spec fn copies(stacks: [Stack], id: PieceId) -> Int {
-  stacks.sum(stack => stack.count(other => other == id))
-}
 
 // Stacks the pieces in order, from the bottom of the first patch to the top of the last.
 pub fn Griddle.new(heats: [Heat; patch_count], pieces: [Piece; piece_count]) -> Griddle {
@@ -104,36 +105,6 @@ pub fn Griddle.sow(edit self, from: Patch) -> Patch {
   patch
 }
 
-// The stack on a patch once the one on `from` has been lifted and sown.
-pub spec fn sown(stacks: [Stack; patch_count], from: Patch, patch: Patch) -> [PieceId] {
-  lifted = stacks[from]
-  (if patch == from { [] } else { stacks[patch] }) + dropped(lifted, from, patch, lifted.size)
-}
-
-// Which of the first `count` pieces to fall land on a patch, in order. The nth piece from the top
-// of the lifted stack lands n patches further round the ring.
-spec fn dropped(lifted: [PieceId], from: Patch, patch: Patch, count: Int) -> [PieceId] {
-  claim if 1 <= count <= lifted.size and patch == (from + 1) % 8 { result.first() == lifted.last() }
-
-  if count <= 0 or count > lifted.size { return [] }
-  earlier = dropped(lifted, from, patch, count - 1)
-  if (from + count) % 8 == patch { earlier + [lifted[lifted.size - count]] } else { earlier }
-}
-
-// A patch gets one of the lifted pieces each time that the sowing comes round to it.
-pub proof fn dropped_pieces(lifted: [PieceId], from: Patch, patch: Patch, count: Int) {
-  require 0 <= count <= lifted.size
-
-  claim dropped(lifted, from, patch, count).size == (count + (from - patch + 8) % 8) / 8
-  claim every id in dropped(lifted, from, patch, count) { lifted.has(id) }
-
-  if count > 0 { dropped_pieces(lifted, from, patch, count - 1) }
-}
-
-spec fn same_browning(a: [Piece; piece_count], b: [Piece; piece_count]) -> Bool {
-  every id: PieceId { a[id].front == b[id].front and a[id].back == b[id].back }
-}
-
 // Browns the face that touches each patch.
 pub fn Griddle.cook(edit self) {
   proved require none_burnt(self)
@@ -169,39 +140,6 @@ pub fn Griddle.cook(edit self) {
     // A piece that's higher up can't also be at the bottom of a stack, so it hasn't cooked.
     only_bottom_touches(self, patch, height)
   }
-}
-
-// The piece lies as it did, and only its lower face has browned, by this many levels.
-pub spec fn browned_below(now: Piece, before: Piece, levels: Int) -> Bool {
-  now.is_flipped == before.is_flipped
-    and now.up() == before.up()
-    and now.down() == before.down() + levels
-}
-
-spec fn touches(stacks: [Stack; patch_count], id: PieceId) -> Bool {
-  any patch: Patch { stacks[patch].first() == id }
-}
-
-pub spec fn none_burnt(griddle: Griddle) -> Bool {
-  every id: PieceId {
-    copies(griddle.stacks, id) == 0 or not griddle.pieces[id].is_burnt()
-  }
-}
-
-spec fn only_bottoms_burnt(griddle: Griddle) -> Bool {
-  every patch: Patch {
-    every height in 1..griddle.stacks[patch].size {
-      not griddle.pieces[griddle.stacks[patch][height]].is_burnt()
-    }
-  }
-}
-
-// Since no piece is in two places, one that's above the bottom of its stack touches no patch.
-proof fn only_bottom_touches(griddle: Griddle, patch: Patch, height: Int) {
-  require 0 <= height < griddle.stacks[patch].size
-
-  spec id = griddle.stacks[patch][height]
-  claim copies(griddle.stacks, id) > 0 and touches(griddle.stacks, id) == (height == 0)
 }
 
 // Removes the burnt pieces, and returns the patch that each one came from.
@@ -328,26 +266,4 @@ pub fn Griddle.harvest(edit self, last: Patch) -> List<Patch> {
   }
 
   served
-}
-
-// A harvest reaches a patch if there's a finished piece on it, on `last`, and on each one between.
-pub spec fn is_harvested(
-  stacks: [Stack; patch_count],
-  pieces: [Piece; piece_count],
-  last: Patch,
-  patch: Patch,
-) -> Bool {
-  every other: Patch {
-    if steps_behind(last, other) <= steps_behind(last, patch) {
-      holds_finished(stacks[other], pieces)
-    }
-  }
-}
-
-pub spec fn steps_behind(last: Patch, patch: Patch) -> Int {
-  if patch <= last { last - patch } else { last + 8 - patch }
-}
-
-pub spec fn holds_finished(stack: [PieceId], pieces: [Piece; piece_count]) -> Bool {
-  stack.count(id => pieces[id].is_finished()) > 0
 }

@@ -1,17 +1,11 @@
 // Goes over the human's moves, and sets each beside the hint that they could have had.
-import ./best_play { best_outlook, played }
 import ./computer { Candidate, hint_depth }
-import ./game { Game, Move }
-import ./outlook { Outlook }
+import ./game { Move }
 import ./ring { Patch }
+import ./specs/reviews { is_costliest, outlook_after }
 
 // `better` is the hint's choice, if that ranks strictly higher than the move that was made.
 pub data Assessment { made: Candidate, better: Candidate? }
-
-// The human's outlook where 12 turns of best play stop, if the first of them lifts this stack.
-spec fn outlook_after(game: Game, from: Patch) -> Outlook {
-  best_outlook(played(game, from), :human, 11)
-}
 
 pub fn assess(move: Move) -> Assessment {
   spec own_outlook = outlook_after(move.before, move.from)
@@ -63,27 +57,4 @@ pub fn costliest(assessments: [Assessment]) -> Int? {
   }
 
   (try worst).0
-}
-
-// Of the moves with a better stack, it fell furthest, then gave up most points, then came first.
-spec fn is_costliest(assessments: [Assessment], at: Int) -> Bool {
-  worst = assessments.get(at) else return false
-  worst_better = worst.better else return false
-  fall = step(worst_better.outlook) - step(worst.made.outlook)
-  points = worst_better.outlook.lead - worst.made.outlook.lead
-  every other in 0..assessments.size {
-    if assessments[other].better is some(better) {
-      made = assessments[other].made
-      other_fall = step(better.outlook) - step(made.outlook)
-      other_points = better.outlook.lead - made.outlook.lead
-      fall > other_fall
-        or (fall == other_fall
-          and (points > other_points or (points == other_points and at <= other)))
-    }
-  }
-}
-
-// Ahead is 2, level is 1 and behind is 0.
-spec fn step(outlook: Outlook) -> Int {
-  if outlook.lead > 0 { 2 } else if outlook.lead == 0 { 1 } else { 0 }
 }

@@ -1,4 +1,4 @@
-import ./outlook { loss, no_winner, win }
+import ./outlook { Outlook, loss, no_winner, win }
 
 fn lead(points: Int) -> Outlook { Outlook { ending: no_winner, lead: points } }
 fn win_by(points: Int) -> Outlook { Outlook { ending: win, lead: points } }

@@ -1,8 +1,8 @@
 // What each command has to do to the history, for the claim on `Session.respond`.
-import ../best_play { played }
 import ../command { Command }
 import ../game { Move }
 import ../history { History }
+import ./best_play { played }
 import ./fresh_run { after_replies }
 
 pub spec fn is_obeyed(command: Command, before: History, after: History) -> Bool {

@@ -1,9 +1,9 @@
 // What a new run of the game gives for some moves, for the claims on the history.
-import ../best_play { played }
 import ../computer
 import ../game { Game, Move }
 import ../history { History }
 import ../ring { Patch }
+import ./best_play { played }
 
 // The game once the computer has played its choice, for as long as it has the move.
 pub spec fn after_replies(game: Game, depth: Int) -> Game {

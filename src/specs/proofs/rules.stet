@@ -1,5 +1,23 @@
-// Why a turn that follows the rules brings the end nearer, and keeps the count of burnt pieces.
+// The lemmas behind the claims on a turn.
 part of rules
+
+// A patch gets one of the lifted pieces each time that the sowing comes round to it.
+proof fn dropped_pieces(lifted: [PieceId], from: Patch, patch: Patch, count: Int) {
+  require 0 <= count <= lifted.size
+
+  claim dropped(lifted, from, patch, count).size == (count + (from - patch + 8) % 8) / 8
+  claim every id in dropped(lifted, from, patch, count) { lifted.has(id) }
+
+  if count > 0 { dropped_pieces(lifted, from, patch, count - 1) }
+}
+
+// Since no piece is in two places, one that's above the bottom of its stack touches no patch.
+pub proof fn only_bottom_touches(griddle: Griddle, patch: Patch, height: Int) {
+  require 0 <= height < griddle.stacks[patch].size
+
+  spec id = griddle.stacks[patch][height]
+  claim copies(griddle.stacks, id) > 0 and touches(griddle.stacks, id) == (height == 0)
+}
 
 // The next patch always gets a piece. If that one is cold, the first hot patch may get one. If it
 // doesn't, the lifted pieces have come nearer to it.
