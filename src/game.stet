@@ -1,7 +1,7 @@
 // Turns and scores.
 import ./griddle { Griddle, PieceId, piece_count }
 import ./ring { Patch, Player, owner, patch_count }
-import ./specs/rules { copies, is_harvested, none_burnt }
+import ./specs/rules { copies, none_burnt }
 
 pub data Tally { served: Size = 0, burnt: Size = 0 }
 
@@ -102,7 +102,8 @@ pub fn Game.play(edit self, from: Patch) -> Turn {
   claim terminates
   claim @turns_left() < (old self).turns_left()
 
-  // A piece leaves the griddle only if it's finished or burnt.
+  // A piece leaves the griddle only if it's finished or burnt. Unlike the exact claims below, this
+  // would still catch a lost piece if the rules had described sowing wrongly.
   claim every id: PieceId {
     @griddle.pieces[id].is_finished()
       or @griddle.pieces[id].is_burnt()
@@ -139,38 +140,25 @@ pub fn Game.play(edit self, from: Patch) -> Turn {
     (patch < 4) != (old @mover == :human) and @griddle.stacks[patch].size > 0
   }
 
+  // Flip, cook and serve.
   player = @mover
   last = @griddle.sow(from)
   @griddle.cook()
-  prove rules.cooked_once(old @griddle, from, @griddle.pieces)
-
   spec cooked = @griddle
   burnt = @griddle.scrape_all()
   spec scraped = @griddle
-  prove every patch: Patch {
-    scraped.stacks[patch].count(id => cooked.pieces[id].is_finished())
-      == cooked.stacks[patch].count(id => cooked.pieces[id].is_finished())
-  }
-
-  proof rules.newly_burnt(old @griddle, cooked, scraped)
-  prove burnt.count(patch => owner(patch) == :human)
-      + burnt.count(patch => owner(patch) == :computer)
-    == burnt.size
-  @human.burnt += burnt.count(patch => owner(patch) == :human)
-  @computer.burnt += burnt.count(patch => owner(patch) == :computer)
-
-  prove every patch: Patch {
-    is_harvested(scraped.stacks, scraped.pieces, last, patch)
-      == rules.is_reached(old @griddle, from, scraped.pieces, patch)
-  }
-
   served = @griddle.harvest(last)
-  prove every patch: Patch {
-    served.count_of(patch) == rules.served_from(old @griddle, from, @griddle.pieces, patch)
-  }
 
+  // Those steps make up a turn as the rules have it. The lemmas carry that over to the harvest, to
+  // the points lost and to the turns left, and the last of them needs the cooking stated first.
+  prove rules.cooked_once(old @griddle, from, @griddle.pieces)
+  proof rules.scraping_keeps_the_harvest(old @griddle, from, cooked, scraped)
+  proof rules.newly_burnt(old @griddle, cooked, scraped)
   proof rules.brings_the_end_nearer(old @griddle, from, @griddle)
 
+  // Score, and hand over the turn.
+  @human.burnt += burnt.count(patch => owner(patch) == :human)
+  @computer.burnt += burnt.count(patch => owner(patch) == :computer)
   match player {
     :human => @human.served += served.size
     :computer => @computer.served += served.size

@@ -107,6 +107,31 @@ proof fn cooking_uses_some_up(before: Griddle, from: Patch, pieces: Pieces, hot:
   )
 }
 
+// The rules find the harvest in the stacks as they were sown, and the code finds it after scraping.
+// They agree, since a burnt piece is never a finished one.
+pub proof fn scraping_keeps_the_harvest(
+  before: Griddle,
+  from: Patch,
+  cooked: Griddle,
+  scraped: Griddle,
+) {
+  require every patch: Patch { cooked.stacks[patch] == sown(before.stacks, from, patch) }
+  require every patch: Patch {
+    scraped.stacks[patch] == cooked.stacks[patch].filter(id => not cooked.pieces[id].is_burnt())
+  }
+
+  spec pieces = cooked.pieces
+  claim every patch: Patch {
+    scraped.stacks[patch].count(id => pieces[id].is_finished())
+      == cooked.stacks[patch].count(id => pieces[id].is_finished())
+  }
+
+  claim every patch: Patch {
+    is_harvested(scraped.stacks, pieces, last_patch(before, from), patch)
+      == is_reached(before, from, pieces, patch)
+  }
+}
+
 // A scrape removes as many pieces as the cooking has just burnt.
 pub proof fn newly_burnt(before: Griddle, cooked: Griddle, scraped: Griddle) {
   require none_burnt(before)
