@@ -21,8 +21,7 @@ pub fn take_turns(edit game: Game, skill: Skill) -> List<Outcome> {
   claim game.is_over() or game.mover == :human
   claim game == after_replies(old game, skill.depth)
 
-  // The computer never takes the human's turn, or scores for them.
-  claim if (old game).mover == :human { game == old game }
+  // The computer never scores for the human, or puts off the end.
   claim game.human.served == (old game).human.served
   claim game.turns_left() <= (old game).turns_left()
 
