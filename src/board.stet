@@ -45,10 +45,12 @@ fn track(corner: Str, arrow: Str, row: Row) -> Text {
   line_across(corner, arrow, row.map(patch => "[ {number(patch)} ]"))
 }
 
+// A `^` for each level of heat, centered in the patch's cell.
 fn flames(griddle: Griddle, row: Row) -> List<Text> {
-  row.map(
-    patch => (if griddle.heats[patch] == 1 { "  " } else { " " }) + "^".repeat(griddle.heats[patch])
-  )
+  row.map(patch => {
+    heat = griddle.heats[patch]
+    " ".repeat((cell_width - heat) / 2) + "^".repeat(heat)
+  })
 }
 
 // The cells of a row's stacks, a line at a time from the top of the tallest.

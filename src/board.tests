@@ -109,7 +109,6 @@ test "all through a game, every piece is shown, and pieces burn just as the help
 
 test "with any heats that can be chosen, every piece is shown, and pieces burn as the help says" {
   setting = each(1..256)
-  var griddle = deal(setting)
-  griddle.set_heats(heats.parse(setting.to_radix(4, 4)) else panic("the heats are refused"))
-  check_boards_of_random_game(griddle, setting)
+  chosen = heats.parse(setting.to_radix(4, 4)) else panic("the heats are refused")
+  check_boards_of_random_game(deal(setting, chosen), setting)
 }

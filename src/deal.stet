@@ -1,20 +1,30 @@
 // The opening position that a seed stands for.
 import random
 import ./griddle { Griddle, piece_count, starting_height }
-import ./piece { Heat, Piece, browned_level }
-import ./ring { patch_count, patches_per_player }
-
-const heats_per_player: [Heat; patches_per_player] = [1, 1, 2, 3]
+import ./heats { Heats }
+import ./piece { Piece, browned_level }
 
 // Both halves of the ring get the same heats and the same pieces, so that neither is luckier.
-pub fn deal(seed: Int) -> Griddle {
+pub fn deal(seed: Int, chosen: Heats? = none) -> Griddle {
   claim result.cooking_count() == piece_count
+  claim result.heats.any(heat => heat > 0)
 
-  var rng = random.new(seed), half = heats_per_player
-  rng.shuffle(edit half)
-  var heats: [Heat; patch_count] = [1; patch_count]
-  for patch in 0..patch_count { heats[patch] = half[patch % patches_per_player] }
+  // Chosen heats give each patch exactly its digit, on both halves.
+  claim if chosen is some(digits) {
+    every patch in 0..4 {
+      result.heats[patch] == digits.half[patch] and result.heats[patch + 4] == digits.half[patch]
+    }
+  }
 
+  (dealt, pieces) = draw(seed)
+  Griddle.new((chosen else dealt).whole_ring(), pieces)
+}
+
+// All that the seed decides. Heats are drawn even if they won't be used, so that a seed always
+// gives the same pieces.
+fn draw(seed: Int) -> (Heats, [Piece; piece_count]) {
+  var rng = random.new(seed)
+  dealt = heats.shuffled(edit rng)
   var pieces = [Piece {}; piece_count]
   for id in 0..piece_count / 2 {
     if id % starting_height == 0 { continue }  // Bottom pieces start raw.
@@ -23,7 +33,7 @@ pub fn deal(seed: Int) -> Griddle {
     pieces[id + piece_count / 2] = half_done
   }
 
-  Griddle.new(heats, pieces)
+  (dealt, pieces)
 }
 
 test "both players get the same raw bottoms, half-done pieces and heats" (seed: Int) {

@@ -1,8 +1,7 @@
 // The stacks on the griddle, and the things that can happen to them in a turn. The terms in their
 // claims are defined in specs/rules.stet.
-import ./heats { Heats }
 import ./piece { Heat, Piece }
-import ./ring { Patch, ahead, patch_count, patches_per_player }
+import ./ring { Patch, ahead, patch_count }
 import ./specs/rules {
   browned_below, copies, dropped, holds_finished, is_harvested, none_burnt, only_bottom_touches,
   only_bottoms_burnt, same_browning, sown, steps_behind, touches,
@@ -30,6 +29,7 @@ pub type Griddle {
 pub fn Griddle.new(heats: [Heat; patch_count], pieces: [Piece; piece_count]) -> Griddle {
   claim result.cooking_count() == piece_count
   claim result.heats == heats and result.pieces == pieces
+  claim every patch: Patch { result.stacks[patch] == range_list(4 * patch, 4 * patch + 4) }
 
   var stacks: [Stack; patch_count] = [[], [], [], [], [], [], [], []]
   for id in 0..piece_count {
@@ -38,23 +38,14 @@ pub fn Griddle.new(heats: [Heat; patch_count], pieces: [Piece; piece_count]) -> 
     }
 
     invariant stacks.sum(stack => stack.size) == id
+    invariant every patch: Patch {
+      stacks[patch] == range_list(4 * patch, id.clamp(4 * patch, 4 * patch + 4))
+    }
 
     stacks[id / starting_height].push(id)
   }
 
   Griddle { heats, pieces, stacks }
-}
-
-// Gives both halves of the ring the chosen heats.
-pub fn Griddle.set_heats(edit self, chosen: Heats) {
-  claim every patch in 0..4 {
-    @heats[patch] == chosen.half[patch] and @heats[patch + 4] == chosen.half[patch]
-  }
-
-  claim @heats.any(heat => heat > 0)
-  claim @pieces == old @pieces and @stacks == old @stacks
-
-  for patch in 0..patch_count { @heats[patch] = chosen.half[patch % patches_per_player] }
 }
 
 pub fn Griddle.cooking_count(self) -> Int { @stacks.sum(stack => stack.size) }

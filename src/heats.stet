@@ -1,11 +1,26 @@
-// The heats that a player chooses for a game, in place of the deal's.
+// The heats of a game, whether they're dealt or chosen.
+import random
 import ./piece { Heat }
-import ./ring { patches_per_player }
+import ./ring { patch_count, patches_per_player }
 
 // The heats of one half of the ring, from its first patch.
 pub type Heats { pub readonly half: [Heat; patches_per_player] }
   // With every patch cold, the game could never end.
   claim @half.any(heat => heat > 0)
+
+// The heats that a deal gives: 1, 1, 2 and 3, in some order.
+pub fn shuffled(edit rng: random.Rng) -> Heats {
+  var half: [Heat; patches_per_player] = [1, 1, 2, 3]
+  rng.shuffle(edit half)
+  Heats { half }
+}
+
+// The heat of every patch. The other half of the ring gets the same as the first.
+pub fn Heats.whole_ring(self) -> [Heat; patch_count] {
+  var ring: [Heat; patch_count] = [0; patch_count]
+  for patch in 0..patch_count { ring[patch] = @half[patch % patches_per_player] }
+  ring
+}
 
 pub Heats is Shown {
   fn text(self) -> Text { "{@half[0]}{@half[1]}{@half[2]}{@half[3]}" }

@@ -31,15 +31,8 @@ fn print_lines(lines: [Text]) {
 fn main() -> u8 {
   options = cli.read<Options>("hashbrowns") catch e { return cli.report(e) }
   seed = options.deal else Random.below(random_deals)
-  var griddle = deal(seed), settings = "deal {seed}, {options.level.name}"
-  if options.heats is some(chosen) {
-    griddle.set_heats(chosen)
-    settings.add(", heats {chosen}")
-  }
-
-  game = Game.new(griddle, if options.second { :computer } else { :human })
-  print_lines(["Hash Browns on the Move ({settings})", ""])
-  print_lines([story.rules, ""])
+  game = Game.new(deal(seed, options.heats), if options.second { :computer } else { :human })
+  print_lines([story.title(seed, options.level, options.heats), "", story.rules, ""])
 
   var (kitchen, opening) = session.start(game, options.level)
   print_lines(opening)

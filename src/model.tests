@@ -63,7 +63,7 @@ fn observe(game: Game) -> Model {
 fn play_beside_model(seed: Int, first: ring.Player, typed: Str? = none) -> Int {
   var griddle = deal(seed), model = observe(Game.new(griddle, first))
   if typed is some(digits) {
-    griddle.set_heats(heats.parse(digits) else panic("the heats are refused"))
+    griddle = deal(seed, heats.parse(digits) else panic("the heats are refused"))
     model.heats = digits.repeat(2).bytes.map(digit => Int(digit - '0'))
   }
 

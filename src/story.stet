@@ -1,8 +1,9 @@
 // Every sentence of a game is worded here, and no other module has any. An item in a list of lines
 // may itself hold several lines, as the rules do.
 import ./board { number }
-import ./computer { Candidate }
+import ./computer { Candidate, Skill }
 import ./game { Game, Outcome, Refusal, Turn }
+import ./heats { Heats }
 import ./outlook { Outlook, loss, win }
 import ./piece { browned_level, burnt_level }
 import ./review { Assessment, costliest }
@@ -41,6 +42,11 @@ pub const no_such_move: Text = "You haven't made that move."
 pub const nothing_to_redo: Text = "There's nothing to redo."
 pub const nothing_to_flip: Text = "There's nothing left to flip."
 pub const farewell: Text = "You leave the kitchen."
+
+pub fn title(seed: Int, skill: Skill, chosen: Heats?) -> Text {
+  heats_part = if chosen is some(digits) { ", heats {digits}" } else { "" }
+  "Hash Browns on the Move (deal {seed}, {skill.name}{heats_part})"
+}
 
 pub fn prompt(game: Game) -> Text {
   claim terminates
