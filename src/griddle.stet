@@ -37,7 +37,6 @@ pub fn Griddle.new(heats: [Heat; patch_count], pieces: [Piece; piece_count]) -> 
       copies(stacks, other) == if other < id { 1 } else { 0 }
     }
 
-    invariant stacks.sum(stack => stack.size) == id
     invariant every patch: Patch {
       stacks[patch] == range_list(4 * patch, id.clamp(4 * patch, 4 * patch + 4))
     }

@@ -34,7 +34,6 @@ pub proof fn brings_the_end_nearer(before: Griddle, from: Patch, after: Griddle)
   if not before.heats.has(0) {
     cooking_uses_some_up(before, from, after.pieces, (from + 1) % 8)
   } else if before.heats.find_where(heat => heat > 0) is some(hot) {
-    distance_is_bounded(before, hot)
     distance_is_bounded(after, hot)  // However it has grown, one level of browning outweighs it.
     if sown(before.stacks, from, hot).size > 0 {
       cooking_uses_some_up(before, from, after.pieces, hot)
