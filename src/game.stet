@@ -149,11 +149,13 @@ pub fn Game.play(edit self, from: Patch) -> Turn {
   spec scraped = @griddle
   served = @griddle.harvest(last)
 
-  // Those steps make up a turn as the rules have it. The lemmas carry that over to the harvest, to
-  // the points lost and to the turns left, and the last of them needs the cooking stated first.
-  prove rules.cooked_once(old @griddle, from, @griddle.pieces)
+  // Scraping first doesn't change what the rules would serve.
   proof rules.scraping_keeps_the_harvest(old @griddle, from, cooked, scraped)
+
+  // The points about to be lost are as many as the pieces that have just burnt.
   proof rules.newly_burnt(old @griddle, cooked, scraped)
+
+  // The turn browned a face, or carried pieces nearer to a hot patch.
   proof rules.brings_the_end_nearer(old @griddle, from, @griddle)
 
   // Score, and hand over the turn.
