@@ -27,7 +27,11 @@ pub fn start(take opening: Game, skill: Skill) -> (Session, List<Text>) {
 
 pub fn Session.is_open(self) -> Bool { not @has_quit }
 
-pub fn Session.prompt(self) -> Text { story.prompt(@history.game) }
+pub fn Session.prompt(self) -> Text {
+  claim terminates
+
+  story.prompt(@history.game)
+}
 
 pub fn Session.respond(edit self, command: Command) -> List<Text> {
   require @is_open()

@@ -49,8 +49,6 @@ pub fn title(seed: Int, skill: Skill, chosen: Heats?) -> Text {
 }
 
 pub fn prompt(game: Game) -> Text {
-  claim terminates
-
   if game.is_over() { return "The game is over (review, undo or quit):" }
   var choices = List<Text>()
   for patch in 0..patch_count {
