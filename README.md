@@ -115,8 +115,8 @@ You leave the kitchen.
 - `--second` lets the computer move first.
 - `--heats 1023` gives patches 1 to 4 those heats, and 5 to 8 the same. Without it, a deal gives
   them 1, 1, 2 and 3 in some order. It takes exactly four digits from 0 to 3, and a patch at 0 is
-  cold, and browns nothing. `0000` is refused, since that game couldn't end. Low heats make for long
-  games, whose reviews can take a few seconds.
+  cold: it browns nothing, but is otherwise like any other. `0000` is refused, since that game
+  couldn't end. Low heats make for long games, whose reviews can take a few seconds.
 
 The same options and moves always give the same game. The title names the deal, the level and any
 heats that you chose. To play a game again you also need the same `--second`, which the title
@@ -156,6 +156,7 @@ open when the game is over, so that you can still review it or take moves back.
   you'd have had, and picks the costliest move by the rule in NOTES.md.
 - Moves, `undo` and `redo` are read and carried out as described, and nothing else changes the game.
   After any mix of them, it's what a fresh run gives for the moves that you haven't taken back.
+- Working out the answer to a command always comes to an end.
 - Just the heats described above are accepted. A deal with them gives each patch its digit, and has
   the same pieces as it would without them.
 
