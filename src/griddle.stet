@@ -248,9 +248,11 @@ pub fn Griddle.harvest(edit self, last: Patch) -> List<Patch> {
     patch = ahead(last, -steps)
     prove steps_behind(last, patch) == steps
     prove every other: Patch { (steps_behind(last, other) == steps) == (other == patch) }
+
+    // Testing first saves building a list on the many turns that serve nothing.
+    if @stacks[patch].count(id => @pieces[id].is_finished()) == 0 { break }
     unfinished = @stacks[patch].filter(id => not @pieces[id].is_finished())
     finished_count = @stacks[patch].size - unfinished.size
-    if finished_count == 0 { break }
     @stacks[patch] = unfinished
     served.grow_by(finished_count, patch)
   }
